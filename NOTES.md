@@ -1,0 +1,19 @@
+# Notes
+
+## Open questions
+- **Does a withdrawal "expose" a position that's already too thin?** Here it does. Otherwise the
+  last span over an understaffed stretch would expose nothing, and would look safe to withdraw.
+- **Are "the spans that can be spared" spare one at a time, or all together?** The spec defines one
+  at a time, so two twins are both listed although only one can go. `withdraw_spares` is there for
+  those who want to drop several.
+- **Is a "depth profile" by position or by depth?** Here it's by position: the stretches of a
+  window, in order, each with its depth. `covered_length` gives the totals by depth.
+
+## Rules that must always hold
+1. The depth at a position is the number of live spans that contain it.
+2. Spans that merely touch don't overlap, and leave no gap between them.
+3. Withdrawing a span exactly undoes adding it, and its handle never withdraws anything again.
+4. A span is called spare only if every position in it keeps the required depth without it.
+5. Every report agrees with the depths: no thin position is missed, and none is counted twice.
+6. Time and memory depend on the number of spans, and not on their lengths: the tree has nodes only
+   where the ends of live spans fall.
