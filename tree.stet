@@ -1,0 +1,108 @@
+// The depth of every position, kept as the steps at which it changes.
+//
+// The steps are the leaves of a binary trie on the bits of their positions, which has a branch only
+// where two of them part. So it's never more than 64 branches high, needs no balancing, and has
+// the same shape whatever order it was built in.
+//
+// A subtree knows nothing of the steps to its left, and counts depth from 0. That's why a span of
+// any length changes just two paths.
+
+import ./span { Span, whole_line }
+
+pub type Tree = leaf(Step) | branch(Box<Branch>)
+
+// From this position on, the depth is greater by `change`.
+type Step { position: Int, change: Int }
+
+type Branch { summary: Summary, left: Tree, right: Tree }
+
+// What a search needs to know of a subtree in order to skip it.
+type Summary {
+  first: Int,   // The position of its first step.
+  last: Int,    // The position of its last step.
+  change: Int,  // The depth after its last step.
+}
+
+// The step at the start of the line is always there, so every position has one at or before it.
+pub fn Tree.new() -> Tree { :leaf(Step { position: whole_line.start, change: 0 }) }
+
+fn Tree.summary(self) -> Summary {
+  match self {
+    :leaf(Step { position, change }) => Summary { first: position, last: position, change }
+    :branch(branch) => branch.summary
+  }
+}
+
+fn summarize(left: Summary, right: Summary) -> Summary {
+  Summary { first: left.first, last: right.last, change: left.change + right.change }
+}
+
+fn join(take left: Tree, take right: Tree) -> Tree {
+  :branch(Box.of(Branch { summary: summarize(left.summary(), right.summary()), left, right }))
+}
+
+// Changes the depth of every position in a span.
+pub fn Tree.deepen(edit self, span: Span, change: Int) {
+  if span.is_empty() { return }
+  @add_step(Step { position: span.start, change })
+  @add_step(Step { position: span.end, change: -change })
+}
+
+fn Tree.add_step(edit self, step: Step) {
+  summary = @summary()
+  if branches_off(step.position, summary) {
+    rest = replace(edit self, Tree.new())
+    self = if step.position < summary.first {
+      join(:leaf(step), rest)
+    } else {
+      join(rest, :leaf(step))
+    }
+
+    return
+  }
+
+  match edit self {
+    :leaf(existing) => existing.change += step.change
+    :branch(branch) => {
+      if goes_left(step.position, branch.left.summary().last, branch.right.summary().first) {
+        branch.left.add_step(step)
+      } else {
+        branch.right.add_step(step)
+      }
+
+      if branch.left.is_needless() {
+        self = replace(edit branch.right, Tree.new())
+      } else if branch.right.is_needless() {
+        self = replace(edit branch.left, Tree.new())
+      } else {
+        branch.summary = summarize(branch.left.summary(), branch.right.summary())
+      }
+    }
+  }
+}
+
+fn Tree.is_needless(self) -> Bool {
+  self is :leaf(step) and step.change == 0 and step.position != whole_line.start
+}
+
+// Whether a position lacks the leading bits that all of a subtree's steps share.
+fn branches_off(position: Int, subtree: Summary) -> Bool {
+  shared_bits(position, subtree.first) < shared_bits(subtree.first, subtree.last)
+}
+
+fn goes_left(position: Int, left_last: Int, right_first: Int) -> Bool {
+  shared_bits(position, left_last) > shared_bits(position, right_first)
+}
+
+fn shared_bits(a: Int, b: Int) -> Int { (u64.wrap(a) ^ u64.wrap(b)).leading_zeros() }
+
+pub fn Tree.depth_at(self, position: Int) -> Int {
+  match self {
+    :leaf(step) => step.change
+    :branch(branch) => if position < branch.right.summary().first {
+      branch.left.depth_at(position)
+    } else {
+      branch.left.summary().change + branch.right.depth_at(position)
+    }
+  }
+}
