@@ -3,6 +3,59 @@
 pub module
 
 import ./span as spans
+import ./tree { Tree }
 
 // The positions from `start` up to `end`, which isn't included. Make one with `Span(start, end)`.
 pub type Span = spans.Span
+
+// A number of spans over a position.
+pub type Depth = Int where it >= 0
+
+// Refers to a span that was added. Nothing ties it to one Line, so use it only with the one that
+// it came from, or a later copy of that.
+pub type Handle { serial: Int }
+
+Handle is Equal
+
+// The handle's span isn't on the line, usually because it has been withdrawn.
+pub data NotLive {}
+
+NotLive is Shown {
+  fn text(self) -> Text { "that span isn't on the line" }
+}
+
+pub type Line { live: Map<Handle, Span>, depths: Tree, next_serial: Int }
+
+pub fn Line.new() -> Line { Line { live: Map(), depths: Tree.new(), next_serial: 0 } }
+
+// Adds a span, and returns a handle that this line has never returned before.
+pub fn Line.add(edit self, span: Span) -> Handle {
+  handle = Handle { serial: @next_serial }
+  @next_serial += 1
+  @live[handle] = span
+  @depths.deepen(span, 1)
+  handle
+}
+
+// Takes a span off the line, and returns it.
+pub fn Line.withdraw(edit self, handle: Handle) -> Span fails NotLive {
+  span = @live.swap_remove(handle) else fail NotLive {}
+  @depths.deepen(span, -1)
+  span
+}
+
+// The number of live spans.
+pub fn Line.span_count(self) -> Size { @live.size }
+
+// Returns none if the span has been withdrawn.
+pub fn Line.get(self, handle: Handle) -> Span? { @live.get(handle) }
+
+// The handles of the live spans, oldest first.
+pub fn Line.handles(self) -> List<Handle> {
+  var handles = @live.keys()
+  handles.sort_by_int(handle => handle.serial)
+  handles
+}
+
+// The number of live spans that contain a position.
+pub fn Line.depth_at(self, position: Int) -> Depth { @depths.depth_at(position) }

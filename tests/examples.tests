@@ -1,0 +1,56 @@
+// Worked examples, which see the package as its users do.
+
+import coverage { Line, NotLive, Span }
+
+const lowest = Int.min_value()
+const highest = Int.max_value()
+
+fn line_of(spans: [Span]) -> Line {
+  var line = Line()
+  for span in spans { _ = line.add(span) }
+  line
+}
+
+test "depth counts the spans over a position" {
+  line = line_of([Span(0, 4), Span(2, 6), Span(2, 3)])
+  expect List.filled_by(8, i => Int(line.depth_at(i - 1))) == [0, 1, 1, 3, 2, 1, 1, 0]
+}
+
+test "spans that touch don't overlap, and either can be withdrawn" {
+  var line = Line()
+  early = line.add(Span(0, 5))
+  _ = line.add(Span(5, 9))
+  expect line.depth_at(4) == 1 and line.depth_at(5) == 1
+  expect line.withdraw(early) == Span(0, 5)
+  expect line.depth_at(4) == 0 and line.depth_at(5) == 1
+}
+
+test "a withdrawn handle can't take its twin, or a later span" {
+  var line = Line()
+  gone = line.add(Span(0, 5))
+  twin = line.add(Span(0, 5))
+  _ = line.withdraw(gone)
+  later = line.add(Span(0, 5))
+  expect line.withdraw(gone) fails NotLive {}
+  expect line.get(gone) is none and line.handles() == [twin, later] and line.depth_at(0) == 2
+  expect "{NotLive {}}" == "that span isn't on the line"
+}
+
+test "an empty span is live, and covers nothing" {
+  line = line_of([Span(3, 3)])
+  expect line.span_count() == 1 and line.depth_at(3) == 0
+}
+
+test "a span can reach both ends of the line" {
+  line = line_of([Span(lowest, highest)])
+  expect line.depth_at(each(lowest, -1, 0, highest - 1)) == 1
+  expect line.depth_at(highest) == 0
+}
+
+test "a copy of a line takes the same handles, and changes by itself" {
+  var line = Line()
+  handle = line.add(Span(0, 5))
+  var trial = copy line
+  _ = trial.withdraw(handle)
+  expect trial.depth_at(0) == 0 and line.depth_at(0) == 1
+}

@@ -1,0 +1,79 @@
+// Compares a Line with a plain list of spans, whose depths are counted afresh for every question.
+//
+// Every span and window starts and ends at one of a few marks, so they often touch and tie. The
+// positions between two neighboring marks are a cell, and always share a depth.
+
+import coverage { Handle, Line, NotLive, Span }
+
+type Mark = Int where 0 <= it <= 11
+type Spacing = adjacent | uneven | extreme
+
+fn Spacing.marks(self) -> List<Int> {
+  (low, high) = (Int.min_value(), Int.max_value())
+  match self {
+    :adjacent => List.filled_by(12, i => i - 4)
+    :uneven => [-900, -65, -64, 3, 7, 8, 100, 127, 128, 1000, 4097, 1 << 40]
+    :extreme => [
+      low,
+      low + 1,
+      low + 2,
+      low / 2,
+      -1,
+      0,
+      1,
+      1 << 32,
+      1 << 62,
+      high - 2,
+      high - 1,
+      high,
+    ]
+  }
+}
+
+type Model { marks: List<Int>, live: List<(Handle, Span)> = [] }
+
+fn Model.span(self, a: Int, b: Int) -> Span { Span(@marks[min(a, b)], @marks[max(a, b)]) }
+
+fn Model.depth_at(self, position: Int) -> Int {
+  @live.count(((_, span)) => span.start <= position < span.end)
+}
+
+// A withdrawal picks among all the handles so far, whether or not they're still live.
+type Change = add(Mark, Mark) | withdraw(u8)
+
+// The line starts with a pile of spans, since changes alone would leave it nearly empty.
+type History { spacing: Spacing, pile: List<(Mark, Mark)>, changes: List<Change> }
+
+fn History.replay(self) -> (Line, Model) {
+  var line = Line(), model = Model { marks: @spacing.marks() }, issued = List<Handle>()
+  for change in @pile.map(((a, b)) => Change.add(a, b)) + @changes {
+    match change {
+      :add(a, b) => {
+        handle = line.add(model.span(a, b))
+        expect not issued.has(handle)
+        issued.push(handle)
+        model.live.push((handle, model.span(a, b)))
+      }
+      :withdraw(pick) => if not issued.is_empty() {
+        handle = issued[Int(pick) % issued.size]
+        if model.live.find_where(entry => entry.0 == handle) is some(index) {
+          expect line.withdraw(handle) == model.live.remove(index).1
+        } else {
+          expect line.withdraw(handle) fails NotLive {}
+        }
+      }
+    }
+  }
+
+  (line, model)
+}
+
+test "the live spans and their depths match the model" (history: History, anywhere: Int) {
+  (line, model) = history.replay()
+  expect line.span_count() == model.live.size
+  expect line.handles() == model.live.map(entry => entry.0)
+  for (handle, span) in model.live { expect line.get(handle) == span }
+  for position in model.marks + model.marks[1..].map(mark => mark - 1) + [anywhere] {
+    expect line.depth_at(position) == model.depth_at(position)
+  }
+}
