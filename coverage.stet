@@ -8,6 +8,12 @@ import ./tree { Tree }
 // The positions from `start` up to `end`, which isn't included. Make one with `Span(start, end)`.
 pub type Span = spans.Span
 
+// Neighboring positions that all have the same depth: `Run { span, depth }`.
+pub type Run = spans.Run
+
+// Every position that a span can contain, which is each Int but the greatest.
+pub const whole_line: Span = spans.whole_line
+
 // A number of spans over a position.
 pub type Depth = Int where it >= 0
 
@@ -59,3 +65,11 @@ pub fn Line.handles(self) -> List<Handle> {
 
 // The number of live spans that contain a position.
 pub fn Line.depth_at(self, position: Int) -> Depth { @depths.depth_at(position) }
+
+// The depths across a window, in order, as the longest possible runs. Bare stretches are runs of
+// depth 0, so the runs fill the window.
+pub fn Line.profile(self, window: Span = whole_line) -> List<Run> {
+  var runs = List<Run>()
+  @depths.list_runs(window, 0, edit runs)
+  runs
+}

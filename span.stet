@@ -7,6 +7,9 @@ pub data Span { start: Int, end: Int } where start <= end
 // Every position that a span can contain.
 pub const whole_line = Span { start: Int.min_value(), end: Int.max_value() }
 
+// Neighboring positions that all have the same depth.
+pub data Run { span: Span, depth: Int }
+
 Span is Shown {
   fn text(self) -> Text { "{@start}..{@end}" }
 }

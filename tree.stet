@@ -7,7 +7,7 @@
 // A subtree knows nothing of the steps to its left, and counts depth from 0. That's why a span of
 // any length changes just two paths.
 
-import ./span { Span, whole_line }
+import ./span { Run, Span, whole_line }
 
 pub type Tree = leaf(Step) | branch(Box<Branch>)
 
@@ -103,6 +103,26 @@ pub fn Tree.depth_at(self, position: Int) -> Int {
       branch.left.depth_at(position)
     } else {
       branch.left.summary().change + branch.right.depth_at(position)
+    }
+  }
+}
+
+// Divides a window between the two subtrees. Either part may be empty.
+fn Branch.divide(self, window: Span) -> (Span, Span) {
+  middle = @right.summary().first.clamp(window.start, window.end)
+  (Span(window.start, middle), Span(middle, window.end))
+}
+
+// Adds the runs of a window to `runs`, in order. Here and below, `base` is the depth just before
+// this subtree, and a window that isn't empty starts at or after the subtree's first step.
+pub fn Tree.list_runs(self, window: Span, base: Int, edit runs: List<Run>) {
+  if window.is_empty() { return }
+  match self {
+    :leaf(step) => runs.push(Run { span: window, depth: base + step.change })
+    :branch(branch) => {
+      (before, after) = branch.divide(window)
+      branch.left.list_runs(before, base, edit runs)
+      branch.right.list_runs(after, base + branch.left.summary().change, edit runs)
     }
   }
 }

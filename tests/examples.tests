@@ -1,6 +1,6 @@
 // Worked examples, which see the package as its users do.
 
-import coverage { Line, NotLive, Span }
+import coverage { Line, NotLive, Run, Span, whole_line }
 
 const lowest = Int.min_value()
 const highest = Int.max_value()
@@ -53,4 +53,14 @@ test "a copy of a line takes the same handles, and changes by itself" {
   var trial = copy line
   _ = trial.withdraw(handle)
   expect trial.depth_at(0) == 0 and line.depth_at(0) == 1
+}
+
+fn run(start: Int, end: Int, depth: Int) -> Run { Run { span: Span(start, end), depth } }
+
+test "a profile fills its window, and has no break where spans touch" {
+  line = line_of([Span(0, 5), Span(5, 9), Span(7, 8), Span(12, 20)])
+  expect line.profile(Span(2, 14))
+    == [run(2, 7, 1), run(7, 8, 2), run(8, 9, 1), run(9, 12, 0), run(12, 14, 1)]
+  expect line.profile(Span(3, 3)).is_empty()
+  expect Line().profile() == [Run { span: whole_line, depth: 0 }]
 }

@@ -3,7 +3,7 @@
 // Every span and window starts and ends at one of a few marks, so they often touch and tie. The
 // positions between two neighboring marks are a cell, and always share a depth.
 
-import coverage { Handle, Line, NotLive, Span }
+import coverage { Handle, Line, NotLive, Run, Span }
 
 type Mark = Int where 0 <= it <= 11
 type Spacing = adjacent | uneven | extreme
@@ -76,4 +76,40 @@ test "the live spans and their depths match the model" (history: History, anywhe
   for position in model.marks + model.marks[1..].map(mark => mark - 1) + [anywhere] {
     expect line.depth_at(position) == model.depth_at(position)
   }
+}
+
+fn Model.windows(self) -> List<Span> {
+  var windows = List<Span>()
+  for end in 0..@marks.size {
+    for start in 0..=end { windows.push(@span(start, end)) }
+  }
+
+  windows
+}
+
+fn Model.cells(self, window: Span) -> List<Run> {
+  marks = @marks.filter(mark => window.start <= mark <= window.end)
+  List.filled_by(marks.size - 1, i => Run {
+    span: Span(marks[i], marks[i + 1]),
+    depth: @depth_at(marks[i]),
+  })
+}
+
+// Joins the cells that touch and have the same depth.
+fn merged(cells: [Run]) -> List<Run> {
+  var runs = List<Run>()
+  for cell in cells {
+    if runs.last() is some(last) and last.span.end == cell.span.start and last.depth == cell.depth {
+      runs[runs.size - 1].span.end = cell.span.end
+    } else {
+      runs.push(cell)
+    }
+  }
+
+  runs
+}
+
+test "every window's profile matches the model" (history: History) {
+  (line, model) = history.replay()
+  for window in model.windows() { expect line.profile(window) == merged(model.cells(window)) }
 }
