@@ -73,3 +73,8 @@ pub fn Line.profile(self, window: Span = whole_line) -> List<Run> {
   @depths.list_runs(window, 0, edit runs)
   runs
 }
+
+// How many positions of a window are covered by at least this many spans.
+pub fn Line.covered_length(self, at_least: Depth = 1, window: Span = whole_line) -> u64 {
+  @depths.length_above(at_least - 1, window, 0)
+}

@@ -18,9 +18,12 @@ type Branch { summary: Summary, left: Tree, right: Tree }
 
 // What a search needs to know of a subtree in order to skip it.
 type Summary {
-  first: Int,   // The position of its first step.
-  last: Int,    // The position of its last step.
-  change: Int,  // The depth after its last step.
+  first: Int,         // The position of its first step.
+  last: Int,          // The position of its last step.
+  change: Int,        // The depth after its last step.
+  lowest: Int,        // The least depth after any of its steps.
+  highest: Int,       // The greatest.
+  above_lowest: u64,  // How many positions in first..last are deeper than `lowest`.
 }
 
 // The step at the start of the line is always there, so every position has one at or before it.
@@ -28,13 +31,36 @@ pub fn Tree.new() -> Tree { :leaf(Step { position: whole_line.start, change: 0 }
 
 fn Tree.summary(self) -> Summary {
   match self {
-    :leaf(Step { position, change }) => Summary { first: position, last: position, change }
+    :leaf(Step { position, change }) => Summary {
+      first: position,
+      last: position,
+      change,
+      lowest: change,
+      highest: change,
+      above_lowest: 0,
+    }
     :branch(branch) => branch.summary
   }
 }
 
 fn summarize(left: Summary, right: Summary) -> Summary {
-  Summary { first: left.first, last: right.last, change: left.change + right.change }
+  lowest = min(left.lowest, left.change + right.lowest)
+  between: u64 = if left.change > lowest { Span(left.last, right.first).length() } else { 0 }
+  Summary {
+    first: left.first,
+    last: right.last,
+    change: left.change + right.change,
+    lowest,
+    highest: max(left.highest, left.change + right.highest),
+    above_lowest: left.length_above(lowest) + between + right.length_above(lowest - left.change),
+  }
+}
+
+// How many positions in first..last are deeper than `level`.
+fn Summary.length_above(self, level: Int) -> u64 {
+  require level <= @lowest
+
+  if level == @lowest { @above_lowest } else { Span(@first, @last).length() }
 }
 
 fn join(take left: Tree, take right: Tree) -> Tree {
@@ -125,4 +151,30 @@ pub fn Tree.list_runs(self, window: Span, base: Int, edit runs: List<Run>) {
       branch.right.list_runs(after, base + branch.left.summary().change, edit runs)
     }
   }
+}
+
+// How many positions of a window are deeper than `level`.
+pub fn Tree.length_above(self, level: Int, window: Span, base: Int) -> u64 {
+  if window.is_empty() { return 0 }
+  summary = @summary()
+  if base + summary.highest <= level { return 0 }
+  if base + summary.lowest > level { return window.length() }
+
+  // No depth is below 0, so at that level this answers for every subtree inside the window.
+  if base + summary.lowest == level
+      and window.start == summary.first
+      and window.end >= summary.last {
+    tail: u64 = if base + summary.change > level {
+      Span(summary.last, window.end).length()
+    } else {
+      0
+    }
+
+    return summary.above_lowest + tail
+  }
+
+  :branch(branch) = self else panic("a leaf has only one depth")
+  (before, after) = branch.divide(window)
+  branch.left.length_above(level, before, base)
+    + branch.right.length_above(level, after, base + branch.left.summary().change)
 }

@@ -64,3 +64,17 @@ test "a profile fills its window, and has no break where spans touch" {
   expect line.profile(Span(3, 3)).is_empty()
   expect Line().profile() == [Run { span: whole_line, depth: 0 }]
 }
+
+test "covered length counts each position once, however deep it is" {
+  line = line_of([Span(0, 10), Span(5, 15), Span(8, 9), Span(15, 20)])
+  expect line.covered_length() == 20
+  expect [2, 3, 4, highest].map(depth => line.covered_length(depth)) == [5, 1, 0, 0]
+  expect line.covered_length(2, Span(7, 100)) == 3
+  expect line.covered_length(0, Span(7, 100)) == 93
+}
+
+test "the whole line can be counted" {
+  line = line_of([Span(lowest, 1), Span(0, highest)])
+  expect line.covered_length() == u64.max_value() and line.covered_length(2) == 1
+  expect Line().covered_length() == 0 and Line().covered_length(0) == u64.max_value()
+}

@@ -113,3 +113,30 @@ test "every window's profile matches the model" (history: History) {
   (line, model) = history.replay()
   for window in model.windows() { expect line.profile(window) == merged(model.cells(window)) }
 }
+
+// The required depths at which some answer can change.
+fn Model.depths_to_try(self) -> Set<Int> {
+  var depths = Set.of([0, 1, Int.max_value()])
+  for mark in @marks {
+    depth = @depth_at(mark)
+    depths.extend([max(depth - 1, 0), depth, depth + 1])
+  }
+
+  depths
+}
+
+test "every covered length matches the model" (history: History) {
+  (line, model) = history.replay()
+  depths = model.depths_to_try()
+  for window in model.windows() {
+    cells = model.cells(window)
+    for at_least in depths {
+      var length: i128 = 0
+      for cell in cells {
+        if cell.depth >= at_least { length += i128(cell.span.end) - i128(cell.span.start) }
+      }
+
+      expect i128(line.covered_length(at_least, window)) == length
+    }
+  }
+}
