@@ -78,3 +78,14 @@ pub fn Line.profile(self, window: Span = whole_line) -> List<Run> {
 pub fn Line.covered_length(self, at_least: Depth = 1, window: Span = whole_line) -> u64 {
   @depths.length_above(at_least - 1, window, 0)
 }
+
+// The first stretch of a window that has less than the required depth. It goes on until the depth
+// recovers or the window ends.
+pub fn Line.next_thin(self, required: Depth, window: Span) -> Span? {
+  @depths.first_stretch(:at_most, required - 1, window)
+}
+
+// All the stretches of a window that have less than the required depth, in order.
+pub fn Line.thin_stretches(self, required: Depth, window: Span) -> List<Span> {
+  @depths.stretches_at_most(required - 1, window)
+}

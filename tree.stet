@@ -178,3 +178,51 @@ pub fn Tree.length_above(self, level: Int, window: Span, base: Int) -> u64 {
   branch.left.length_above(level, before, base)
     + branch.right.length_above(level, after, base + branch.left.summary().change)
 }
+
+// The depths on one side of a level.
+pub type Side = at_most | above
+
+fn Side.has(self, depth: Int, level: Int) -> Bool {
+  match self {
+    :at_most => depth <= level
+    :above => depth > level
+  }
+}
+
+table Side.opposite(self) -> Side {
+  :at_most => :above
+  :above   => :at_most
+}
+
+// The first position of a window whose depth is on this side of `level`, or else the window's end.
+fn Tree.find_or_end(self, side: Side, level: Int, window: Span, base: Int) -> Int {
+  if window.is_empty() { return window.end }
+  summary = @summary()
+  if not side.has(base + summary.lowest, level) and not side.has(base + summary.highest, level) {
+    return window.end
+  }
+
+  :branch(branch) = self else return window.start
+  (before, after) = branch.divide(window)
+  found = branch.left.find_or_end(side, level, before, base)
+  if found < before.end { return found }
+  branch.right.find_or_end(side, level, after, base + branch.left.summary().change)
+}
+
+// The first stretch of a window whose depths are on this side of `level`, as far as it goes.
+pub fn Tree.first_stretch(self, side: Side, level: Int, window: Span) -> Span? {
+  start = @find_or_end(side, level, window, 0)
+  if start == window.end { return none }
+  Span(start, @find_or_end(side.opposite(), level, Span(start, window.end), 0))
+}
+
+// All the stretches of a window that are no deeper than `level`, in order.
+pub fn Tree.stretches_at_most(self, level: Int, window: Span) -> List<Span> {
+  var stretches = List<Span>(), rest = window
+  while @first_stretch(:at_most, level, rest) is some(stretch) {
+    stretches.push(stretch)
+    rest = Span(stretch.end, window.end)
+  }
+
+  stretches
+}

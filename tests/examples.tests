@@ -78,3 +78,17 @@ test "the whole line can be counted" {
   expect line.covered_length() == u64.max_value() and line.covered_length(2) == 1
   expect Line().covered_length() == 0 and Line().covered_length(0) == u64.max_value()
 }
+
+test "a thin stretch goes on through changes of depth, until the depth recovers" {
+  line = line_of([Span(0, 4), Span(0, 6), Span(8, 20), Span(10, 15)])
+  expect line.next_thin(2, Span(0, 20)) == Span(4, 10)
+  expect line.next_thin(2, Span(5, 9)) == Span(5, 9)
+  expect line.next_thin(2, Span(10, 15)) is none
+  expect line.next_thin(1, Span(8, highest)) == Span(20, highest)
+  expect line.thin_stretches(2, Span(0, 20)) == [Span(4, 10), Span(15, 20)]
+  expect line.next_thin(0, whole_line) is none
+}
+
+test "spans that touch leave no gap" {
+  expect line_of([Span(0, 5), Span(5, 9)]).next_thin(1, Span(0, 9)) is none
+}

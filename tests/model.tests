@@ -140,3 +140,21 @@ test "every covered length matches the model" (history: History) {
     }
   }
 }
+
+fn thin_stretches(cells: [Run], required: Int) -> List<Span> {
+  thin = cells.filter(cell => cell.depth < required)
+  merged(thin.map(cell => Run { ..cell, depth: 0 })).map(run => run.span)
+}
+
+test "every thin stretch matches the model" (history: History) {
+  (line, model) = history.replay()
+  depths = model.depths_to_try()
+  for window in model.windows() {
+    cells = model.cells(window)
+    for required in depths {
+      expected = thin_stretches(cells, required)
+      expect line.thin_stretches(required, window) == expected
+      expect line.next_thin(required, window) == expected.first()
+    }
+  }
+}
