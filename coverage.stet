@@ -89,3 +89,12 @@ pub fn Line.next_thin(self, required: Depth, window: Span) -> Span? {
 pub fn Line.thin_stretches(self, required: Depth, window: Span) -> List<Span> {
   @depths.stretches_at_most(required - 1, window)
 }
+
+// The deepest run of a window, or the first of them if there's a tie. Returns none if no span
+// covers any of the window.
+pub fn Line.deepest(self, window: Span = whole_line) -> Run? {
+  depth = @depths.greatest_depth(0, window, 0)
+  if depth == 0 { return none }
+  span = @depths.first_stretch(:above, depth - 1, window) else panic("some position is that deep")
+  Run { span, depth }
+}

@@ -226,3 +226,15 @@ pub fn Tree.stretches_at_most(self, level: Int, window: Span) -> List<Span> {
 
   stretches
 }
+
+// The greatest depth in a window, or `so_far` if none is greater.
+pub fn Tree.greatest_depth(self, so_far: Int, window: Span, base: Int) -> Int {
+  summary = @summary()
+  if window.is_empty() or base + summary.highest <= so_far { return so_far }
+  if window.start == summary.first and window.end > summary.last { return base + summary.highest }
+
+  :branch(branch) = self else return base + summary.highest
+  (before, after) = branch.divide(window)
+  on_left = branch.left.greatest_depth(so_far, before, base)
+  branch.right.greatest_depth(on_left, after, base + branch.left.summary().change)
+}

@@ -92,3 +92,12 @@ test "a thin stretch goes on through changes of depth, until the depth recovers"
 test "spans that touch leave no gap" {
   expect line_of([Span(0, 5), Span(5, 9)]).next_thin(1, Span(0, 9)) is none
 }
+
+test "the deepest run is the first of those that tie, cut to the window" {
+  line = line_of([Span(0, 20), Span(3, 5), Span(5, 7), Span(10, 18)])
+  expect line.deepest() == run(3, 7, 2)
+  expect line.deepest(Span(7, 12)) == run(10, 12, 2)
+  expect line.deepest(Span(7, 10)) == run(7, 10, 1)
+  expect line.deepest(each(Span(20, 30), Span(4, 4))) is none
+  expect Line().deepest() is none
+}

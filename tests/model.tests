@@ -158,3 +158,12 @@ test "every thin stretch matches the model" (history: History) {
     }
   }
 }
+
+test "every window's deepest run matches the model" (history: History) {
+  (line, model) = history.replay()
+  for window in model.windows() {
+    runs = merged(model.cells(window))
+    expect line.deepest(window)
+      == runs.first_where(run => run.depth > 0 and runs.all(other => other.depth <= run.depth))
+  }
+}
