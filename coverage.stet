@@ -98,3 +98,36 @@ pub fn Line.deepest(self, window: Span = whole_line) -> Run? {
   span = @depths.first_stretch(:above, depth - 1, window) else panic("some position is that deep")
   Run { span, depth }
 }
+
+// The stretches of a span that would have less than the required depth if it were withdrawn,
+// including any that are too thin already. There are none exactly when the span is spare.
+pub fn Line.exposed_by(self, handle: Handle, required: Depth) -> List<Span> fails NotLive {
+  span = @get(handle) else fail NotLive {}
+  @depths.stretches_at_most(required, span)
+}
+
+// Whether every position of a span would have the required depth without it.
+pub fn Line.is_spare(self, handle: Handle, required: Depth) -> Bool fails NotLive {
+  span = @get(handle) else fail NotLive {}
+  @depths.is_all_above(required, span)
+}
+
+// The spans that are each spare while all the others stay, oldest first. Two of them may be spare
+// only because of each other, so to withdraw more than one, use `withdraw_spares`.
+pub fn Line.individually_spare(self, required: Depth) -> List<Handle> {
+  @handles().filter(handle => @depths.is_all_above(required, @live[handle]))
+}
+
+// Goes through the spans, oldest first, and withdraws each that's spare when its turn comes.
+// Returns their handles. No span that's left is spare, though another order might leave fewer.
+pub fn Line.withdraw_spares(edit self, required: Depth) -> List<Handle> {
+  var withdrawn = List<Handle>()
+  for handle in @handles() {
+    if @depths.is_all_above(required, @live[handle]) {
+      _ = @withdraw(handle) catch _ { panic("a span is live until its turn") }
+      withdrawn.push(handle)
+    }
+  }
+
+  withdrawn
+}

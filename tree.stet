@@ -209,6 +209,11 @@ fn Tree.find_or_end(self, side: Side, level: Int, window: Span, base: Int) -> In
   branch.right.find_or_end(side, level, after, base + branch.left.summary().change)
 }
 
+// Whether every position of a window is deeper than `level`.
+pub fn Tree.is_all_above(self, level: Int, window: Span) -> Bool {
+  @find_or_end(:at_most, level, window, 0) == window.end
+}
+
 // The first stretch of a window whose depths are on this side of `level`, as far as it goes.
 pub fn Tree.first_stretch(self, side: Side, level: Int, window: Span) -> Span? {
   start = @find_or_end(side, level, window, 0)

@@ -167,3 +167,44 @@ test "every window's deepest run matches the model" (history: History) {
       == runs.first_where(run => run.depth > 0 and runs.all(other => other.depth <= run.depth))
   }
 }
+
+// Really takes the span away, and looks at what's left.
+fn Model.exposed_by(self, handle: Handle, span: Span, required: Int) -> List<Span> {
+  without = Model { marks: @marks, live: @live.filter(entry => entry.0 != handle) }
+  thin_stretches(without.cells(span), required)
+}
+
+test "what each withdrawal would expose matches the model" (history: History) {
+  (line, model) = history.replay()
+  for required in model.depths_to_try() {
+    var spare = List<Handle>()
+    for (handle, span) in model.live {
+      exposed = model.exposed_by(handle, span, required)
+      expect line.exposed_by(handle, required) == exposed
+      expect line.is_spare(handle, required) == exposed.is_empty()
+      if exposed.is_empty() { spare.push(handle) }
+    }
+
+    expect line.individually_spare(required) == spare
+  }
+}
+
+test "withdrawing the spares matches the model, and makes nothing thin" (history: History) {
+  (line, model) = history.replay()
+  for required in model.depths_to_try() {
+    var trimmed = copy line, left = copy model, withdrawn = List<Handle>()
+    for (handle, span) in model.live {
+      if left.exposed_by(handle, span, required).is_empty() {
+        left.live.retain(entry => entry.0 != handle)
+        withdrawn.push(handle)
+      }
+    }
+
+    expect trimmed.withdraw_spares(required) == withdrawn
+    expect trimmed.individually_spare(required).is_empty()
+    for mark in model.marks {
+      expect trimmed.depth_at(mark) == left.depth_at(mark)
+      expect trimmed.depth_at(mark) >= min(required, model.depth_at(mark))
+    }
+  }
+}
