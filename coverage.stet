@@ -31,11 +31,26 @@ NotLive is Shown {
 }
 
 pub type Line { live: Map<Handle, Span>, depths: Tree, next_serial: Int }
+  claim @depths.is_whole()
+  claim every position: Int { @depths.depth(position) == spans_over(@live, position) }
+  claim every handle, _ in @live { handle.serial < @next_serial }
 
-pub fn Line.new() -> Line { Line { live: Map(), depths: Tree.new(), next_serial: 0 } }
+// What depth means. The claims below are all in terms of this.
+spec fn spans_over(live: Map<Handle, Span>, position: Int) -> Int {
+  live.values().count(span => span.start <= position < span.end)
+}
+
+pub fn Line.new() -> Line {
+  claim result.span_count() == 0
+
+  Line { live: Map(), depths: Tree.new(), next_serial: 0 }
+}
 
 // Adds a span, and returns a handle that this line has never returned before.
 pub fn Line.add(edit self, span: Span) -> Handle {
+  claim (old self).get(result) is none and @get(result) == span
+  claim every other: Handle { other == result or @get(other) == (old self).get(other) }
+
   handle = Handle { serial: @next_serial }
   @next_serial += 1
   @live[handle] = span
@@ -45,6 +60,15 @@ pub fn Line.add(edit self, span: Span) -> Handle {
 
 // Takes a span off the line, and returns it.
 pub fn Line.withdraw(edit self, handle: Handle) -> Span fails NotLive {
+  claim fails == ((old self).get(handle) is none)
+  claim if succeeds {
+    (old self).get(handle) == result and @get(handle) is none
+  } else {
+    identical(self, old self)
+  }
+
+  claim every other: Handle { other == handle or @get(other) == (old self).get(other) }
+
   span = @live.swap_remove(handle) else fail NotLive {}
   @depths.deepen(span, -1)
   span
@@ -64,7 +88,11 @@ pub fn Line.handles(self) -> List<Handle> {
 }
 
 // The number of live spans that contain a position.
-pub fn Line.depth_at(self, position: Int) -> Depth { @depths.depth_at(position) }
+pub fn Line.depth_at(self, position: Int) -> Depth {
+  claim result == spans_over(@live, position)
+
+  @depths.depth_at(position)
+}
 
 // The depths across a window, in order, as the longest possible runs. Bare stretches are runs of
 // depth 0, so the runs fill the window.

@@ -7,6 +7,8 @@
 // A subtree knows nothing of the steps to its left, and counts depth from 0. That's why a span of
 // any length changes just two paths.
 
+part proofs/depths, proofs/shape
+
 import ./span { Run, Span, whole_line }
 
 pub type Tree = leaf(Step) | branch(Box<Branch>)
@@ -69,13 +71,31 @@ fn join(take left: Tree, take right: Tree) -> Tree {
 
 // Changes the depth of every position in a span.
 pub fn Tree.deepen(edit self, span: Span, change: Int) {
+  proved require @is_whole() and change != 0
+  claim @is_whole()
+  claim every position: Int {
+    @depth(position)
+      == (old self).depth(position) + if span.contains(position) { change } else { 0 }
+  }
+
   if span.is_empty() { return }
   @add_step(Step { position: span.start, change })
   @add_step(Step { position: span.end, change: -change })
 }
 
 fn Tree.add_step(edit self, step: Step) {
+  proved require @is_sound() and not @is_needless() and step.change != 0
+  claim @is_sound()
+  claim @summary().first >= min((old self).summary().first, step.position)
+  claim @summary().last <= max((old self).summary().last, step.position)
+  claim if (old self).summary().first == whole_line.start { @summary().first == whole_line.start }
+  claim every position: Int {
+    @depth(position)
+      == (old self).depth(position) + if step.position <= position { step.change } else { 0 }
+  }
+
   summary = @summary()
+  proof new_branch_fits(step.position, summary)
   if branches_off(step.position, summary) {
     rest = replace(edit self, Tree.new())
     self = if step.position < summary.first {
@@ -90,10 +110,28 @@ fn Tree.add_step(edit self, step: Step) {
   match edit self {
     :leaf(existing) => existing.change += step.change
     :branch(branch) => {
-      if goes_left(step.position, branch.left.summary().last, branch.right.summary().first) {
+      (left, right) = (branch.left.summary(), branch.right.summary())
+      proof chosen_side_fits(step.position, left.first, left.last, right.first, right.last)
+      if goes_left(step.position, left.last, right.first) {
         branch.left.add_step(step)
+        proof narrower_sides_fit(
+          min(left.first, step.position),
+          max(left.last, step.position),
+          right.first,
+          right.last,
+          branch.left.summary(),
+          right,
+        )
       } else {
         branch.right.add_step(step)
+        proof narrower_sides_fit(
+          left.first,
+          left.last,
+          min(right.first, step.position),
+          max(right.last, step.position),
+          left,
+          branch.right.summary(),
+        )
       }
 
       if branch.left.is_needless() {
@@ -123,6 +161,9 @@ fn goes_left(position: Int, left_last: Int, right_first: Int) -> Bool {
 fn shared_bits(a: Int, b: Int) -> Int { (u64.wrap(a) ^ u64.wrap(b)).leading_zeros() }
 
 pub fn Tree.depth_at(self, position: Int) -> Int {
+  proved require @is_sound() and position >= @summary().first
+  claim result == @depth(position)
+
   match self {
     :leaf(step) => step.change
     :branch(branch) => if position < branch.right.summary().first {

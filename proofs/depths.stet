@@ -1,0 +1,53 @@
+// What a tree means, and what its summaries say about that.
+
+part of tree
+
+// The depth at a position is the sum of the steps at or before it.
+pub spec fn Tree.depth(self, position: Int) -> Int {
+  match self {
+    :leaf(step) => if step.position <= position { step.change } else { 0 }
+    :branch(branch) => branch.left.depth(position) + branch.right.depth(position)
+  }
+}
+
+// Whether this is a sound tree for the whole line.
+pub spec fn Tree.is_whole(self) -> Bool { @is_sound() and @summary().first == whole_line.start }
+
+spec fn Tree.is_sound(self) -> Bool {
+  claim if result { @summary().first <= @summary().last }
+
+  :branch(branch) = self else return true
+  (left, right) = (branch.left.summary(), branch.right.summary())
+  branch.left.is_sound()
+    and branch.right.is_sound()
+    and not branch.left.is_needless()
+    and not branch.right.is_needless()
+    and are_siblings(left.first, left.last, right.first, right.last)
+    and branch.summary.describes(left, right)
+}
+
+spec fn Summary.describes(self, left: Summary, right: Summary) -> Bool {
+  @first == left.first
+    and @last == right.last
+    and @change == left.change + right.change
+    and @lowest == min(left.lowest, left.change + right.lowest)
+    and @highest == max(left.highest, left.change + right.highest)
+}
+
+proof fn summary_bounds_depth(tree: Tree, position: Int) {
+  require tree.is_sound()
+
+  about tree.depth(position)
+  claim if position < tree.summary().first {
+    tree.depth(position) == 0
+  } else {
+    tree.summary().lowest <= tree.depth(position) <= tree.summary().highest
+  }
+
+  claim if position >= tree.summary().last { tree.depth(position) == tree.summary().change }
+
+  if tree is :branch(branch) {
+    summary_bounds_depth(branch.left, position)
+    summary_bounds_depth(branch.right, position)
+  }
+}
