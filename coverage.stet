@@ -40,6 +40,23 @@ spec fn spans_over(live: Map<Handle, Span>, position: Int) -> Int {
   live.values().count(span => span.start <= position < span.end)
 }
 
+// Whether a span is live, and the others give each of its positions the required depth.
+spec fn can_spare(live: Map<Handle, Span>, handle: Handle, required: Int) -> Bool {
+  live.get(handle) is some(span)
+    and every position in span.start..span.end { spans_over(live, position) - 1 >= required }
+}
+
+// Whether these spans were live and have gone, and the rest are as they were.
+spec fn has_lost_only(now: Map<Handle, Span>, was: Map<Handle, Span>, gone: [Handle]) -> Bool {
+  every handle: Handle {
+    if gone.has(handle) {
+      was.has(handle) and not now.has(handle)
+    } else {
+      now.get(handle) == was.get(handle)
+    }
+  }
+}
+
 pub fn Line.new() -> Line {
   claim result.span_count() == 0
 
@@ -82,6 +99,8 @@ pub fn Line.get(self, handle: Handle) -> Span? { @live.get(handle) }
 
 // The handles of the live spans, oldest first.
 pub fn Line.handles(self) -> List<Handle> {
+  claim every handle: Handle { result.has(handle) == (@get(handle) is not none) }
+
   var handles = @live.keys()
   handles.sort_by_int(handle => handle.serial)
   handles
@@ -110,11 +129,26 @@ pub fn Line.covered_length(self, at_least: Depth = 1, window: Span = whole_line)
 // The first stretch of a window that has less than the required depth. It goes on until the depth
 // recovers or the window ends.
 pub fn Line.next_thin(self, required: Depth, window: Span) -> Span? {
+  claim every position in window.start..(result?.start else window.end) {
+    spans_over(@live, position) >= required
+  }
+
+  claim if result is some(thin) {
+    window.start <= thin.start < thin.end <= window.end
+      and (every position in thin.start..thin.end { spans_over(@live, position) < required })
+      and (thin.end == window.end or spans_over(@live, thin.end) >= required)
+  }
+
   @depths.first_stretch(:at_most, required - 1, window)
 }
 
 // All the stretches of a window that have less than the required depth, in order.
 pub fn Line.thin_stretches(self, required: Depth, window: Span) -> List<Span> {
+  claim spans.are_apart_in(result, window)
+  claim every position in window.start..window.end {
+    spans.any_contains(result, position) == (spans_over(@live, position) < required)
+  }
+
   @depths.stretches_at_most(required - 1, window)
 }
 
@@ -130,12 +164,22 @@ pub fn Line.deepest(self, window: Span = whole_line) -> Run? {
 // The stretches of a span that would have less than the required depth if it were withdrawn,
 // including any that are too thin already. There are none exactly when the span is spare.
 pub fn Line.exposed_by(self, handle: Handle, required: Depth) -> List<Span> fails NotLive {
+  claim fails == (@get(handle) is none)
+  claim if succeeds and @get(handle) is some(own) {
+    spans.are_apart_in(result, own) and every position in own.start..own.end {
+      spans.any_contains(result, position) == (spans_over(@live, position) - 1 < required)
+    }
+  }
+
   span = @get(handle) else fail NotLive {}
   @depths.stretches_at_most(required, span)
 }
 
 // Whether every position of a span would have the required depth without it.
 pub fn Line.is_spare(self, handle: Handle, required: Depth) -> Bool fails NotLive {
+  claim fails == (@get(handle) is none)
+  claim if succeeds { result == can_spare(@live, handle, required) }
+
   span = @get(handle) else fail NotLive {}
   @depths.is_all_above(required, span)
 }
@@ -143,14 +187,41 @@ pub fn Line.is_spare(self, handle: Handle, required: Depth) -> Bool fails NotLiv
 // The spans that are each spare while all the others stay, oldest first. Two of them may be spare
 // only because of each other, so to withdraw more than one, use `withdraw_spares`.
 pub fn Line.individually_spare(self, required: Depth) -> List<Handle> {
-  @handles().filter(handle => @depths.is_all_above(required, @live[handle]))
+  claim every handle: Handle { result.has(handle) == can_spare(@live, handle, required) }
+
+  handles = @handles()
+  var spare = List<Handle>()
+  for index, handle in handles {
+    invariant every other: Handle {
+      spare.has(other) == (handles[..index].has(other) and can_spare(@live, other, required))
+    }
+
+    if @depths.is_all_above(required, @live[handle]) { spare.push(handle) }
+  }
+
+  spare
 }
 
 // Goes through the spans, oldest first, and withdraws each that's spare when its turn comes.
 // Returns their handles. No span that's left is spare, though another order might leave fewer.
 pub fn Line.withdraw_spares(edit self, required: Depth) -> List<Handle> {
+  // No position becomes too thin, and one that already was loses nothing.
+  claim every position: Int {
+    spans_over(@live, position) >= min(required, spans_over(old @live, position))
+  }
+
+  claim every handle: Handle { not can_spare(@live, handle, required) }
+  claim has_lost_only(@live, old @live, result)
+
+  handles = @handles()
   var withdrawn = List<Handle>()
-  for handle in @handles() {
+  for index, handle in handles {
+    invariant has_lost_only(@live, old @live, withdrawn)
+    invariant every earlier in handles[..index] { not can_spare(@live, earlier, required) }
+    invariant every position: Int {
+      spans_over(@live, position) >= min(required, spans_over(old @live, position))
+    }
+
     if @depths.is_all_above(required, @live[handle]) {
       _ = @withdraw(handle) catch _ { panic("a span is live until its turn") }
       withdrawn.push(handle)

@@ -32,3 +32,13 @@ pub fn Span.contains(self, position: Int) -> Bool { @start <= position < @end }
 
 // The number of positions. It's a u64, since the longest spans have more than an Int can count.
 pub fn Span.length(self) -> u64 { u64(i128(@end) - i128(@start)) }
+
+pub spec fn any_contains(spans: [Span], position: Int) -> Bool {
+  any span in spans { span.start <= position < span.end }
+}
+
+// Whether these are parts of a window, in order, none of which is empty or touches the next.
+pub spec fn are_apart_in(spans: [Span], window: Span) -> Bool {
+  (every span in spans { window.start <= span.start < span.end <= window.end })
+    and every i in 1..spans.size { spans[i - 1].end < spans[i].start }
+}

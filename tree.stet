@@ -9,7 +9,7 @@
 
 part proofs/depths, proofs/shape
 
-import ./span { Run, Span, whole_line }
+import ./span { Run, Span, any_contains, are_apart_in, whole_line }
 
 pub type Tree = leaf(Step) | branch(Box<Branch>)
 
@@ -237,6 +237,11 @@ table Side.opposite(self) -> Side {
 
 // The first position of a window whose depth is on this side of `level`, or else the window's end.
 fn Tree.find_or_end(self, side: Side, level: Int, window: Span, base: Int) -> Int {
+  proved require @answers_for(window)
+  claim window.start <= result <= window.end
+  claim every position in window.start..result { not side.holds(base + @depth(position), level) }
+  claim result == window.end or side.holds(base + @depth(result), level)
+
   if window.is_empty() { return window.end }
   summary = @summary()
   if not side.has(base + summary.lowest, level) and not side.has(base + summary.highest, level) {
@@ -252,11 +257,16 @@ fn Tree.find_or_end(self, side: Side, level: Int, window: Span, base: Int) -> In
 
 // Whether every position of a window is deeper than `level`.
 pub fn Tree.is_all_above(self, level: Int, window: Span) -> Bool {
+  proved require @is_whole()
+  claim result == every position in window.start..window.end { @depth(position) > level }
+
   @find_or_end(:at_most, level, window, 0) == window.end
 }
 
 // The first stretch of a window whose depths are on this side of `level`, as far as it goes.
 pub fn Tree.first_stretch(self, side: Side, level: Int, window: Span) -> Span? {
+  proved require @is_whole()
+
   start = @find_or_end(side, level, window, 0)
   if start == window.end { return none }
   Span(start, @find_or_end(side.opposite(), level, Span(start, window.end), 0))
@@ -264,8 +274,22 @@ pub fn Tree.first_stretch(self, side: Side, level: Int, window: Span) -> Span? {
 
 // All the stretches of a window that are no deeper than `level`, in order.
 pub fn Tree.stretches_at_most(self, level: Int, window: Span) -> List<Span> {
+  proved require @is_whole()
+  claim are_apart_in(result, window)
+  claim every position in window.start..window.end {
+    any_contains(result, position) == (@depth(position) <= level)
+  }
+
   var stretches = List<Span>(), rest = window
   while @first_stretch(:at_most, level, rest) is some(stretch) {
+    invariant window.start <= rest.start and rest.end == window.end
+    invariant are_apart_in(stretches, window)
+    invariant every earlier in stretches { earlier.end <= rest.start }
+    invariant stretches.is_empty() or rest.is_empty() or @depth(rest.start) > level
+    invariant every position in window.start..rest.start {
+      any_contains(stretches, position) == (@depth(position) <= level)
+    }
+
     stretches.push(stretch)
     rest = Span(stretch.end, window.end)
   }

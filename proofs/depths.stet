@@ -13,6 +13,13 @@ pub spec fn Tree.depth(self, position: Int) -> Int {
 // Whether this is a sound tree for the whole line.
 pub spec fn Tree.is_whole(self) -> Bool { @is_sound() and @summary().first == whole_line.start }
 
+// Whether this subtree can be asked about a window.
+pub spec fn Tree.answers_for(self, window: Span) -> Bool {
+  @is_sound() and (window.is_empty() or window.start >= @summary().first)
+}
+
+spec fn Side.holds(self, depth: Int, level: Int) -> Bool { (depth > level) == (self is :above) }
+
 spec fn Tree.is_sound(self) -> Bool {
   claim if result { @summary().first <= @summary().last }
 
