@@ -116,6 +116,11 @@ pub fn Line.depth_at(self, position: Int) -> Depth {
 // The depths across a window, in order, as the longest possible runs. Bare stretches are runs of
 // depth 0, so the runs fill the window.
 pub fn Line.profile(self, window: Span = whole_line) -> List<Run> {
+  claim spans.fill_window(result, 0, window)
+  claim every run in result {
+    every position in run.span.start..run.span.end { spans_over(@live, position) == run.depth }
+  }
+
   var runs = List<Run>()
   @depths.list_runs(window, 0, edit runs)
   runs
@@ -155,6 +160,22 @@ pub fn Line.thin_stretches(self, required: Depth, window: Span) -> List<Span> {
 // The deepest run of a window, or the first of them if there's a tie. Returns none if no span
 // covers any of the window.
 pub fn Line.deepest(self, window: Span = whole_line) -> Run? {
+  claim every position in window.start..window.end {
+    spans_over(@live, position) <= (result?.depth else 0)
+  }
+
+  claim if result is some(peak) {
+    peak.depth > 0
+      and window.start <= peak.span.start < peak.span.end <= window.end
+      and (every position in window.start..peak.span.start {
+        spans_over(@live, position) < peak.depth
+      })
+      and (every position in peak.span.start..peak.span.end {
+        spans_over(@live, position) == peak.depth
+      })
+      and (peak.span.end == window.end or spans_over(@live, peak.span.end) < peak.depth)
+  }
+
   depth = @depths.greatest_depth(0, window, 0)
   if depth == 0 { return none }
   span = @depths.first_stretch(:above, depth - 1, window) else panic("some position is that deep")

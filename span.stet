@@ -42,3 +42,18 @@ pub spec fn are_apart_in(spans: [Span], window: Span) -> Bool {
   (every span in spans { window.start <= span.start < span.end <= window.end })
     and every i in 1..spans.size { spans[i - 1].end < spans[i].start }
 }
+
+// Whether the runs from index `from` on fill a window from end to end, with none that's empty or
+// as deep as the next.
+pub spec fn fill_window(runs: [Run], from: Int, window: Span) -> Bool {
+  if window.start == window.end { return from == runs.size }
+  0 <= from < runs.size
+    and runs[from].span.start == window.start
+    and runs[runs.size - 1].span.end == window.end
+    and (every i in from..runs.size {
+      window.start <= runs[i].span.start < runs[i].span.end <= window.end
+    })
+    and every i in from + 1..runs.size {
+      runs[i - 1].span.end == runs[i].span.start and runs[i - 1].depth != runs[i].depth
+    }
+}

@@ -9,7 +9,7 @@
 
 part proofs/depths, proofs/shape
 
-import ./span { Run, Span, any_contains, are_apart_in, whole_line }
+import ./span { Run, Span, any_contains, are_apart_in, fill_window, whole_line }
 
 pub type Tree = leaf(Step) | branch(Box<Branch>)
 
@@ -183,13 +183,30 @@ fn Branch.divide(self, window: Span) -> (Span, Span) {
 // Adds the runs of a window to `runs`, in order. Here and below, `base` is the depth just before
 // this subtree, and a window that isn't empty starts at or after the subtree's first step.
 pub fn Tree.list_runs(self, window: Span, base: Int, edit runs: List<Run>) {
+  proved require @answers_for(window)
+  claim (old runs).is_prefix_of(runs) and fill_window(runs, old runs.size, window)
+  claim every i in (old runs.size)..runs.size {
+    every position in runs[i].span.start..runs[i].span.end {
+      runs[i].depth == base + @depth(position)
+    }
+  }
+
   if window.is_empty() { return }
   match self {
     :leaf(step) => runs.push(Run { span: window, depth: base + step.change })
     :branch(branch) => {
       (before, after) = branch.divide(window)
       branch.left.list_runs(before, base, edit runs)
+      spec seam = runs.size
+      prove if not before.is_empty() {
+        runs[seam - 1].depth == base + branch.left.depth(before.end - 1)
+      }
+
       branch.right.list_runs(after, base + branch.left.summary().change, edit runs)
+      proof first_step_changes_depth(branch.right)
+      prove if not before.is_empty() and not after.is_empty() {
+        runs[seam - 1].depth != runs[seam].depth
+      }
     }
   }
 }
@@ -299,6 +316,13 @@ pub fn Tree.stretches_at_most(self, level: Int, window: Span) -> List<Span> {
 
 // The greatest depth in a window, or `so_far` if none is greater.
 pub fn Tree.greatest_depth(self, so_far: Int, window: Span, base: Int) -> Int {
+  proved require @answers_for(window)
+  claim result >= so_far
+  claim every position in window.start..window.end { base + @depth(position) <= result }
+  claim result == so_far
+    or any position in window.start..window.end { base + @depth(position) == result }
+
+  prove @depth(@peak()) == @summary().highest
   summary = @summary()
   if window.is_empty() or base + summary.highest <= so_far { return so_far }
   if window.start == summary.first and window.end > summary.last { return base + summary.highest }

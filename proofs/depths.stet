@@ -58,3 +58,24 @@ proof fn summary_bounds_depth(tree: Tree, position: Int) {
     summary_bounds_depth(branch.right, position)
   }
 }
+
+proof fn first_step_changes_depth(tree: Tree) {
+  require tree.is_sound(), not tree.is_needless(), tree.summary().first != whole_line.start
+
+  claim tree.depth(tree.summary().first) != 0
+
+  if tree is :branch(branch) { first_step_changes_depth(branch.left) }
+}
+
+// A position at which a tree is as deep as its summary says that it gets.
+spec fn Tree.peak(self) -> Int {
+  claim if @is_sound() {
+    @summary().first <= result <= @summary().last and @depth(result) == @summary().highest
+  }
+
+  match self {
+    :leaf(step) => step.position
+    :branch(branch) if branch.left.summary().highest == branch.summary.highest => branch.left.peak()
+    :branch(branch) => branch.right.peak()
+  }
+}
