@@ -128,6 +128,9 @@ pub fn Line.profile(self, window: Span = whole_line) -> List<Run> {
 
 // How many positions of a window are covered by at least this many spans.
 pub fn Line.covered_length(self, at_least: Depth = 1, window: Span = whole_line) -> u64 {
+  claim result == range_list(window.start, window.end)
+    .count(position => spans_over(@live, position) >= at_least)
+
   @depths.length_above(at_least - 1, window, 0)
 }
 

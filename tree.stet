@@ -7,7 +7,7 @@
 // A subtree knows nothing of the steps to its left, and counts depth from 0. That's why a span of
 // any length changes just two paths.
 
-part proofs/depths, proofs/shape
+part proofs/depths, proofs/lengths, proofs/shape
 
 import ./span { Run, Span, any_contains, are_apart_in, fill_window, whole_line }
 
@@ -213,6 +213,10 @@ pub fn Tree.list_runs(self, window: Span, base: Int, edit runs: List<Run>) {
 
 // How many positions of a window are deeper than `level`.
 pub fn Tree.length_above(self, level: Int, window: Span, base: Int) -> u64 {
+  proved require @answers_for(window)
+  claim result == @count_above(level - base, window.start, window.end)
+
+  proof count_of_all_or_none(self, level - base, window.start, window.end)
   if window.is_empty() { return 0 }
   summary = @summary()
   if base + summary.highest <= level { return 0 }
@@ -222,6 +226,9 @@ pub fn Tree.length_above(self, level: Int, window: Span, base: Int) -> u64 {
   if base + summary.lowest == level
       and window.start == summary.first
       and window.end >= summary.last {
+    proof summary_counts_length(self, level - base)
+    proof count_splits(self, level - base, window.start, summary.last, window.end)
+    proof count_of_all_or_none(self, level - base, summary.last, window.end)
     tail: u64 = if base + summary.change > level {
       Span(summary.last, window.end).length()
     } else {
@@ -233,6 +240,7 @@ pub fn Tree.length_above(self, level: Int, window: Span, base: Int) -> u64 {
 
   :branch(branch) = self else panic("a leaf has only one depth")
   (before, after) = branch.divide(window)
+  proof count_divides(self, level - base, window.start, before.end, window.end)
   branch.left.length_above(level, before, base)
     + branch.right.length_above(level, after, base + branch.left.summary().change)
 }

@@ -39,6 +39,14 @@ spec fn Summary.describes(self, left: Summary, right: Summary) -> Bool {
     and @change == left.change + right.change
     and @lowest == min(left.lowest, left.change + right.lowest)
     and @highest == max(left.highest, left.change + right.highest)
+    and @above_lowest
+      == left.stated_above(@lowest)
+        + right.stated_above(@lowest - left.change)
+        + if left.change > @lowest { right.first - left.last } else { 0 }
+}
+
+spec fn Summary.stated_above(self, level: Int) -> Int {
+  if level < @lowest { @last - @first } else { @above_lowest }
 }
 
 proof fn summary_bounds_depth(tree: Tree, position: Int) {
