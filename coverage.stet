@@ -34,6 +34,16 @@ pub type Line { live: Map<Handle, Span>, depths: Tree, next_serial: Int }
   claim @depths.is_whole()
   claim every position: Int { @depths.depth(position) == spans_over(@live, position) }
   claim every handle, _ in @live { handle.serial < @next_serial }
+  // A withdrawn handle never refers to a span again.
+  claim every method {
+    every handle: Handle {
+      if (old self).has_withdrawn(handle) { @has_withdrawn(handle) }
+    }
+  }
+
+spec fn Line.has_withdrawn(self, handle: Handle) -> Bool {
+  handle.serial < @next_serial and not @live.has(handle)
+}
 
 // What depth means. The claims below are all in terms of this.
 spec fn spans_over(live: Map<Handle, Span>, position: Int) -> Int {
