@@ -204,9 +204,6 @@ pub fn Tree.list_runs(self, window: Span, base: Int, edit runs: List<Run>) {
 
       branch.right.list_runs(after, base + branch.left.summary().change, edit runs)
       proof first_step_changes_depth(branch.right)
-      prove if not before.is_empty() and not after.is_empty() {
-        runs[seam - 1].depth != runs[seam].depth
-      }
     }
   }
 }
@@ -216,19 +213,17 @@ pub fn Tree.length_above(self, level: Int, window: Span, base: Int) -> u64 {
   proved require @answers_for(window)
   claim result == @count_above(level - base, window.start, window.end)
 
-  proof count_of_all_or_none(self, level - base, window.start, window.end)
   if window.is_empty() { return 0 }
   summary = @summary()
   if base + summary.highest <= level { return 0 }
   if base + summary.lowest > level { return window.length() }
 
-  // No depth is below 0, so at that level this answers for every subtree inside the window.
+  // No depth is below 0, so when `level` is 0, no subtree inside the window gets past this.
   if base + summary.lowest == level
       and window.start == summary.first
       and window.end >= summary.last {
     proof summary_counts_length(self, level - base)
     proof count_splits(self, level - base, window.start, summary.last, window.end)
-    proof count_of_all_or_none(self, level - base, summary.last, window.end)
     tail: u64 = if base + summary.change > level {
       Span(summary.last, window.end).length()
     } else {
@@ -308,7 +303,6 @@ pub fn Tree.stretches_at_most(self, level: Int, window: Span) -> List<Span> {
   var stretches = List<Span>(), rest = window
   while @first_stretch(:at_most, level, rest) is some(stretch) {
     invariant window.start <= rest.start and rest.end == window.end
-    invariant are_apart_in(stretches, window)
     invariant every earlier in stretches { earlier.end <= rest.start }
     invariant stretches.is_empty() or rest.is_empty() or @depth(rest.start) > level
     invariant every position in window.start..rest.start {

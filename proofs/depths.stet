@@ -20,6 +20,7 @@ pub spec fn Tree.answers_for(self, window: Span) -> Bool {
 
 spec fn Side.holds(self, depth: Int, level: Int) -> Bool { (depth > level) == (self is :above) }
 
+// Whether it's a trie with no needless step, and its summaries are up to date.
 spec fn Tree.is_sound(self) -> Bool {
   claim if result { @summary().first <= @summary().last }
 

@@ -41,7 +41,6 @@ proof fn count_divides(tree: Tree, level: Int, from: Int, middle: Int, to: Int) 
       == sides.left.count_above(level, from, middle)
         + sides.right.count_above(level - sides.left.summary().change, middle, to)
 
-  count_splits(tree, level, from, middle, to)
   if tree is :branch(Branch { left, right, .. }) {
     counts_agree(tree, left, 0, level, from, middle)
     counts_agree(tree, right, left.summary().change, level, middle, to)
@@ -55,7 +54,6 @@ proof fn summary_counts_length(tree: Tree, level: Int) {
     == tree.summary().stated_above(level)
 
   (first, last) = (tree.summary().first, tree.summary().last)
-  count_of_all_or_none(tree, level, first, last)
   if tree is :branch(branch) {
     (left, right) = (branch.left.summary(), branch.right.summary())
     count_divides(tree, level, first, right.first, last)

@@ -22,13 +22,7 @@ proof fn parts_in_order(low: Int, middle: Int, high: Int) {
     or shared_bits(low, high) >= shared_bits(middle, high) by bits
 }
 
-proof fn sharing_is_mutual(low: Int, high: Int) {
-  require Int.min_value() <= low <= high <= Int.max_value()
-
-  claim shared_bits(low, high) == shared_bits(high, low)
-  claim (shared_bits(low, high) == 64) == (low == high) by bits
-}
-
+// A step that branches off belongs beside the subtree. One that stays in a leaf is at its position.
 proof fn new_branch_fits(position: Int, subtree: Summary) {
   require Int.min_value() <= position <= Int.max_value(), subtree.first <= subtree.last
 
@@ -40,12 +34,11 @@ proof fn new_branch_fits(position: Int, subtree: Summary) {
   }
 
   (first, last) = (subtree.first, subtree.last)
-  sharing_is_mutual(position, position)
-  sharing_is_mutual(first, last)
-  sharing_is_mutual(min(position, first), max(position, first))
+  prove shared_bits(position, position) == 64 by bits
   parts_in_order(min(position, first), position.clamp(first, last), max(position, last))
 }
 
+// A step that stays in a branch can join the side that it's sent to.
 proof fn chosen_side_fits(position: Int, a: Int, b: Int, c: Int, d: Int) {
   require Int.min_value() <= position <= Int.max_value()
   require are_siblings(a, b, c, d), shared_bits(position, a) >= shared_bits(a, d)
@@ -58,9 +51,6 @@ proof fn chosen_side_fits(position: Int, a: Int, b: Int, c: Int, d: Int) {
 
   parts_in_order(a, b, c)
   parts_in_order(a, c, d)
-  sharing_is_mutual(min(position, a), max(position, a))
-  sharing_is_mutual(min(position, b), max(position, b))
-  sharing_is_mutual(min(position, c), max(position, c))
   parts_in_order(min(position, a), position.clamp(a, b), max(position, b))
   parts_in_order(min(position, b), position.clamp(b, c), max(position, c))
   parts_in_order(min(position, c), position.clamp(c, d), max(position, d))
