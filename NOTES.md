@@ -17,3 +17,10 @@
 5. Every report agrees with the depths: no thin position is missed, and none is counted twice.
 6. Time and memory depend on the number of spans, and not on their lengths: the tree has nodes only
    where the ends of live spans fall.
+
+## Other rules
+- The greatest Int can end a span, so it's never inside one, and its depth is always 0.
+- An empty span gets a handle, covers nothing, and is always spare.
+- Adding the same span twice gives two handles, and counts twice.
+- At a required depth of 0, every position is covered, none is thin, and every span is spare.
+- Runs and stretches are cut at the edges of the window, even if their depth goes on beyond it.
