@@ -286,6 +286,7 @@ pub fn Tree.is_all_above(self, level: Int, window: Span) -> Bool {
 // The first stretch of a window whose depths are on this side of `level`, as far as it goes.
 pub fn Tree.first_stretch(self, side: Side, level: Int, window: Span) -> Span? {
   proved require @is_whole()
+  claim if result is some(found) { window.start <= found.start < found.end <= window.end }
 
   start = @find_or_end(side, level, window, 0)
   if start == window.end { return none }
@@ -295,6 +296,7 @@ pub fn Tree.first_stretch(self, side: Side, level: Int, window: Span) -> Span? {
 // All the stretches of a window that are no deeper than `level`, in order.
 pub fn Tree.stretches_at_most(self, level: Int, window: Span) -> List<Span> {
   proved require @is_whole()
+  claim terminates
   claim are_apart_in(result, window)
   claim every position in window.start..window.end {
     any_contains(result, position) == (@depth(position) <= level)
@@ -302,6 +304,7 @@ pub fn Tree.stretches_at_most(self, level: Int, window: Span) -> List<Span> {
 
   var stretches = List<Span>(), rest = window
   while @first_stretch(:at_most, level, rest) is some(stretch) {
+    decreases rest.length()
     invariant window.start <= rest.start and rest.end == window.end
     invariant every earlier in stretches { earlier.end <= rest.start }
     invariant stretches.is_empty() or rest.is_empty() or @depth(rest.start) > level
