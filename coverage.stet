@@ -2,6 +2,8 @@
 
 pub module
 
+part proofs/ends
+
 import ./span as spans
 import ./tree { Tree }
 

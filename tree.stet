@@ -7,7 +7,7 @@
 // A subtree knows nothing of the steps to its left, and counts depth from 0. That's why a span of
 // any length changes just two paths.
 
-part proofs/depths, proofs/lengths, proofs/shape
+part proofs/depths, proofs/lengths, proofs/shape, proofs/size
 
 import ./span { Run, Span, any_contains, are_apart_in, fill_window, whole_line }
 
