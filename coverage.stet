@@ -2,6 +2,8 @@
 
 pub module
 
+must terminate
+
 part proofs/ends
 
 import ./span as spans

@@ -5,10 +5,10 @@ fn Tree.positions(self) -> List<Int> {
   }
 }
 
-fn Tree.height(self) -> Int {
+fn Tree.measured_height(self) -> Int {
   match self {
     :leaf(_) => 0
-    :branch(branch) => 1 + max(branch.left.height(), branch.right.height())
+    :branch(branch) => 1 + max(branch.left.measured_height(), branch.right.measured_height())
   }
 }
 
@@ -52,9 +52,9 @@ test "a tree shows no trace of its history" (kept: List<(Int, Int)>, gone: List<
 }
 
 test "spans that are added in order make a low tree" {
-  expect tree_of(List.filled_by(512, i => Span(2 * i, 2 * i + 1))).height() == 11
+  expect tree_of(List.filled_by(512, i => Span(2 * i, 2 * i + 1))).measured_height() == 11
 }
 
 test "ends that part at every bit make a tree of 64 levels" {
-  expect tree_of(List.filled_by(63, bit => Span(0, 1 << bit))).height() == 64
+  expect tree_of(List.filled_by(63, bit => Span(0, 1 << bit))).measured_height() == 64
 }

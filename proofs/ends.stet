@@ -25,3 +25,9 @@ pub proof fn a_span_costs_at_most_two_branches(line: Line) {
 
   pigeonhole(line.depths.leaves(), position => position, ends)
 }
+
+pub proof fn no_path_has_more_than_64_branches(line: Line) {
+  claim line.depths.height() <= 64
+
+  tree.height_is_at_most_64(line.depths)
+}

@@ -1,4 +1,4 @@
-// Why a tree has nodes only where the depth changes.
+// Why a tree has nodes only where the depth changes, and is never more than 64 branches high.
 
 part of tree
 
@@ -40,5 +40,43 @@ pub proof fn leaf_changes_depth(tree: Tree, position: Int) {
   if tree is :branch(branch) {
     leaf_changes_depth(branch.left, position)
     leaf_changes_depth(branch.right, position)
+  }
+}
+
+// The number of branches on the longest path.
+pub spec fn Tree.height(self) -> Int {
+  claim result >= 0
+
+  match self {
+    :leaf(_) => 0
+    :branch(branch) => 1 + max(branch.left.height(), branch.right.height())
+  }
+}
+
+// How many bits are left after the leading ones that all of a tree's steps share.
+spec fn Tree.free_bits(self) -> Int { 64 - shared_bits(@summary().first, @summary().last) }
+
+proof fn sides_have_fewer_free_bits(tree: Tree) {
+  require tree.is_sound()
+
+  about tree.free_bits()
+  claim if tree is :branch(branch) {
+    branch.left.free_bits() < tree.free_bits() and branch.right.free_bits() < tree.free_bits()
+  }
+
+  if tree is :branch(branch) {
+    (left, right) = (branch.left.summary(), branch.right.summary())
+    inner_steps_share_more(left.first, left.last, right.first, right.last)
+  }
+}
+
+pub proof fn height_is_at_most_64(tree: Tree) {
+  require tree.is_sound()
+
+  claim tree.height() <= tree.free_bits() <= 64
+
+  if tree is :branch(branch) {
+    height_is_at_most_64(branch.left)
+    height_is_at_most_64(branch.right)
   }
 }
