@@ -71,6 +71,11 @@ spec fn has_lost_only(now: Map<Handle, Span>, was: Map<Handle, Span>, gone: [Han
   }
 }
 
+// Whether these handles are in the order that their spans were added in, with none repeated.
+spec fn are_oldest_first(handles: [Handle]) -> Bool {
+  every j in 0..handles.size, i in 0..j { handles[i].serial < handles[j].serial }
+}
+
 pub fn Line.new() -> Line {
   claim result.span_count() == 0
 
@@ -81,6 +86,7 @@ pub fn Line.new() -> Line {
 pub fn Line.add(edit self, span: Span) -> Handle {
   claim (old self).get(result) is none and @get(result) == span
   claim every other: Handle { other == result or @get(other) == (old self).get(other) }
+  claim every earlier, _ in old @live { earlier.serial < result.serial }
 
   handle = Handle { serial: @next_serial }
   @next_serial += 1
@@ -114,6 +120,7 @@ pub fn Line.get(self, handle: Handle) -> Span? { @live.get(handle) }
 // The handles of the live spans, oldest first.
 pub fn Line.handles(self) -> List<Handle> {
   claim every handle: Handle { result.has(handle) == (@get(handle) is not none) }
+  claim are_oldest_first(result) and result.size == @span_count()
 
   var handles = @live.keys()
   handles.sort_by_int(handle => handle.serial)
@@ -226,10 +233,12 @@ pub fn Line.is_spare(self, handle: Handle, required: Depth) -> Bool fails NotLiv
 // only because of each other, so to withdraw more than one, use `withdraw_spares`.
 pub fn Line.individually_spare(self, required: Depth) -> List<Handle> {
   claim every handle: Handle { result.has(handle) == can_spare(@live, handle, required) }
+  claim are_oldest_first(result)
 
   handles = @handles()
   var spare = List<Handle>()
   for index, handle in handles {
+    invariant are_oldest_first(spare)
     invariant every other: Handle {
       spare.has(other) == (handles[..index].has(other) and can_spare(@live, other, required))
     }
@@ -250,11 +259,17 @@ pub fn Line.withdraw_spares(edit self, required: Depth) -> List<Handle> {
 
   claim every handle: Handle { not can_spare(@live, handle, required) }
   claim has_lost_only(@live, old @live, result)
+  claim are_oldest_first(result)
 
   handles = @handles()
   var withdrawn = List<Handle>()
   for index, handle in handles {
     invariant has_lost_only(@live, old @live, withdrawn)
+    invariant are_oldest_first(withdrawn)
+    invariant every gone in withdrawn {
+      index == handles.size or gone.serial < handles[index].serial
+    }
+
     invariant every earlier in handles[..index] { not can_spare(@live, earlier, required) }
     invariant every position: Int {
       spans_over(@live, position) >= min(required, spans_over(old @live, position))
