@@ -2,6 +2,9 @@
 
 pub module
 
+// The calls below also claim not to panic in std. They leave out "deep recursion", which goes no
+// further than one path of the tree.
+must only panic explicitly
 must terminate
 
 part proofs/ends
@@ -77,6 +80,7 @@ spec fn are_oldest_first(handles: [Handle]) -> Bool {
 }
 
 pub fn Line.new() -> Line {
+  claim never panics
   claim result.span_count() == 0
 
   Line { live: Map(), depths: Tree.new(), next_serial: 0 }
@@ -84,10 +88,13 @@ pub fn Line.new() -> Line {
 
 // Adds a span, and returns a handle that this line has never returned before.
 pub fn Line.add(edit self, span: Span) -> Handle {
+  // Only the count of serials can overflow, which takes 2^63 calls.
+  claim never panics except [Line.add, "deep recursion"]
   claim (old self).get(result) is none and @get(result) == span
   claim every other: Handle { other == result or @get(other) == (old self).get(other) }
   claim every earlier, _ in old @live { earlier.serial < result.serial }
 
+  proof tree.depths_bound_summary(@depths, @live.size)
   handle = Handle { serial: @next_serial }
   @next_serial += 1
   @live[handle] = span
@@ -97,6 +104,7 @@ pub fn Line.add(edit self, span: Span) -> Handle {
 
 // Takes a span off the line, and returns it.
 pub fn Line.withdraw(edit self, handle: Handle) -> Span fails NotLive {
+  claim never panics except ["deep recursion"]
   claim fails == ((old self).get(handle) is none)
   claim if succeeds {
     (old self).get(handle) == result and @get(handle) is none
@@ -106,6 +114,7 @@ pub fn Line.withdraw(edit self, handle: Handle) -> Span fails NotLive {
 
   claim every other: Handle { other == handle or @get(other) == (old self).get(other) }
 
+  proof tree.depths_bound_summary(@depths, @live.size)
   span = @live.swap_remove(handle) else fail NotLive {}
   @depths.deepen(span, -1)
   span
@@ -119,6 +128,7 @@ pub fn Line.get(self, handle: Handle) -> Span? { @live.get(handle) }
 
 // The handles of the live spans, oldest first.
 pub fn Line.handles(self) -> List<Handle> {
+  claim never panics
   claim every handle: Handle { result.has(handle) == (@get(handle) is not none) }
   claim are_oldest_first(result) and result.size == @span_count()
 
@@ -129,6 +139,7 @@ pub fn Line.handles(self) -> List<Handle> {
 
 // The number of live spans that contain a position.
 pub fn Line.depth_at(self, position: Int) -> Depth {
+  claim never panics except ["deep recursion"]
   claim result == spans_over(@live, position)
 
   @depths.depth_at(position)
@@ -137,6 +148,7 @@ pub fn Line.depth_at(self, position: Int) -> Depth {
 // The depths across a window, in order, as the longest possible runs. Bare stretches are runs of
 // depth 0, so the runs fill the window.
 pub fn Line.profile(self, window: Span = whole_line) -> List<Run> {
+  claim never panics except ["deep recursion"]
   claim spans.fill_window(result, 0, window)
   claim every run in result {
     every position in run.span.start..run.span.end { spans_over(@live, position) == run.depth }
@@ -149,6 +161,7 @@ pub fn Line.profile(self, window: Span = whole_line) -> List<Run> {
 
 // How many positions of a window are covered by at least this many spans.
 pub fn Line.covered_length(self, at_least: Depth = 1, window: Span = whole_line) -> u64 {
+  claim never panics except ["deep recursion"]
   claim result == range_list(window.start, window.end)
     .count(position => spans_over(@live, position) >= at_least)
 
@@ -158,6 +171,7 @@ pub fn Line.covered_length(self, at_least: Depth = 1, window: Span = whole_line)
 // The first stretch of a window that has less than the required depth. It goes on until the depth
 // recovers or the window ends.
 pub fn Line.next_thin(self, required: Depth, window: Span) -> Span? {
+  claim never panics except ["deep recursion"]
   claim every position in window.start..(result?.start else window.end) {
     spans_over(@live, position) >= required
   }
@@ -173,6 +187,7 @@ pub fn Line.next_thin(self, required: Depth, window: Span) -> Span? {
 
 // All the stretches of a window that have less than the required depth, in order.
 pub fn Line.thin_stretches(self, required: Depth, window: Span) -> List<Span> {
+  claim never panics except ["deep recursion"]
   claim spans.are_apart_in(result, window)
   claim every position in window.start..window.end {
     spans.any_contains(result, position) == (spans_over(@live, position) < required)
@@ -184,6 +199,7 @@ pub fn Line.thin_stretches(self, required: Depth, window: Span) -> List<Span> {
 // The deepest run of a window, or the first of them if there's a tie. Returns none if no span
 // covers any of the window.
 pub fn Line.deepest(self, window: Span = whole_line) -> Run? {
+  claim never panics except ["deep recursion"]
   claim every position in window.start..window.end {
     spans_over(@live, position) <= (result?.depth else 0)
   }
@@ -202,13 +218,14 @@ pub fn Line.deepest(self, window: Span = whole_line) -> Run? {
 
   depth = @depths.greatest_depth(0, window, 0)
   if depth == 0 { return none }
-  span = @depths.first_stretch(:above, depth - 1, window) else panic("some position is that deep")
+  span = @depths.first_stretch(:above, depth - 1, window) else never
   Run { span, depth }
 }
 
 // The stretches of a span that would have less than the required depth if it were withdrawn,
 // including any that are too thin already. There are none exactly when the span is spare.
 pub fn Line.exposed_by(self, handle: Handle, required: Depth) -> List<Span> fails NotLive {
+  claim never panics except ["deep recursion"]
   claim fails == (@get(handle) is none)
   claim if succeeds and @get(handle) is some(own) {
     spans.are_apart_in(result, own) and every position in own.start..own.end {
@@ -222,6 +239,7 @@ pub fn Line.exposed_by(self, handle: Handle, required: Depth) -> List<Span> fail
 
 // Whether every position of a span would have the required depth without it.
 pub fn Line.is_spare(self, handle: Handle, required: Depth) -> Bool fails NotLive {
+  claim never panics except ["deep recursion"]
   claim fails == (@get(handle) is none)
   claim if succeeds { result == can_spare(@live, handle, required) }
 
@@ -232,6 +250,7 @@ pub fn Line.is_spare(self, handle: Handle, required: Depth) -> Bool fails NotLiv
 // The spans that are each spare while all the others stay, oldest first. Two of them may be spare
 // only because of each other, so to withdraw more than one, use `withdraw_spares`.
 pub fn Line.individually_spare(self, required: Depth) -> List<Handle> {
+  claim never panics except ["deep recursion"]
   claim every handle: Handle { result.has(handle) == can_spare(@live, handle, required) }
   claim are_oldest_first(result)
 
@@ -252,6 +271,8 @@ pub fn Line.individually_spare(self, required: Depth) -> List<Handle> {
 // Goes through the spans, oldest first, and withdraws each that's spare when its turn comes.
 // Returns their handles. No span that's left is spare, though another order might leave fewer.
 pub fn Line.withdraw_spares(edit self, required: Depth) -> List<Handle> {
+  claim never panics except ["deep recursion"]
+
   // No position becomes too thin, and one that already was loses nothing.
   claim every position: Int {
     spans_over(@live, position) >= min(required, spans_over(old @live, position))
@@ -266,6 +287,7 @@ pub fn Line.withdraw_spares(edit self, required: Depth) -> List<Handle> {
   for index, handle in handles {
     invariant has_lost_only(@live, old @live, withdrawn)
     invariant are_oldest_first(withdrawn)
+    invariant every later in handles[index..] { @live.has(later) }
     invariant every gone in withdrawn {
       index == handles.size or gone.serial < handles[index].serial
     }
@@ -276,7 +298,7 @@ pub fn Line.withdraw_spares(edit self, required: Depth) -> List<Handle> {
     }
 
     if @depths.is_all_above(required, @live[handle]) {
-      _ = @withdraw(handle) catch _ { panic("a span is live until its turn") }
+      _ = @withdraw(handle) catch _ { never }
       withdrawn.push(handle)
     }
   }

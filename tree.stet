@@ -7,7 +7,7 @@
 // A subtree knows nothing of the steps to its left, and counts depth from 0. That's why a span of
 // any length changes just two paths.
 
-part proofs/depths, proofs/lengths, proofs/shape, proofs/size
+part proofs/depths, proofs/lengths, proofs/overflow, proofs/shape, proofs/size
 
 import ./span { Run, Span, any_contains, are_apart_in, fill_window, whole_line }
 
@@ -46,6 +46,8 @@ fn Tree.summary(self) -> Summary {
 }
 
 fn summarize(left: Summary, right: Summary) -> Summary {
+  proved require can_summarize(left, right)
+
   lowest = min(left.lowest, left.change + right.lowest)
   between: u64 = if left.change > lowest { Span(left.last, right.first).length() } else { 0 }
   Summary {
@@ -61,17 +63,20 @@ fn summarize(left: Summary, right: Summary) -> Summary {
 // How many positions in first..last are deeper than `level`.
 fn Summary.length_above(self, level: Int) -> u64 {
   require level <= @lowest
+  proved require @first <= @last
 
   if level == @lowest { @above_lowest } else { Span(@first, @last).length() }
 }
 
 fn join(take left: Tree, take right: Tree) -> Tree {
+  proved require can_summarize(left.summary(), right.summary())
+
   :branch(Box.of(Branch { summary: summarize(left.summary(), right.summary()), left, right }))
 }
 
 // Changes the depth of every position in a span.
 pub fn Tree.deepen(edit self, span: Span, change: Int) {
-  proved require @is_whole() and change != 0
+  proved require @is_whole() and change != 0 and @has_room_for(2 * change)
   claim @is_whole()
   claim every position: Int {
     @depth(position)
@@ -85,7 +90,9 @@ pub fn Tree.deepen(edit self, span: Span, change: Int) {
 
 fn Tree.add_step(edit self, step: Step) {
   proved require @is_sound() and not @is_needless() and step.change != 0
+  proved require @has_room_for(step.change)
   claim @is_sound()
+  claim @summary().has_moved_by(step.change, (old self).summary())
   claim @summary().first >= min((old self).summary().first, step.position)
   claim @summary().last <= max((old self).summary().last, step.position)
   claim if (old self).summary().first == whole_line.start { @summary().first == whole_line.start }
@@ -183,7 +190,7 @@ fn Branch.divide(self, window: Span) -> (Span, Span) {
 // Adds the runs of a window to `runs`, in order. Here and below, `base` is the depth just before
 // this subtree, and a window that isn't empty starts at or after the subtree's first step.
 pub fn Tree.list_runs(self, window: Span, base: Int, edit runs: List<Run>) {
-  proved require @answers_for(window)
+  proved require @answers_for(window, base)
   claim (old runs).is_prefix_of(runs) and fill_window(runs, old runs.size, window)
   claim every i in (old runs.size)..runs.size {
     every position in runs[i].span.start..runs[i].span.end {
@@ -210,7 +217,7 @@ pub fn Tree.list_runs(self, window: Span, base: Int, edit runs: List<Run>) {
 
 // How many positions of a window are deeper than `level`.
 pub fn Tree.length_above(self, level: Int, window: Span, base: Int) -> u64 {
-  proved require @answers_for(window)
+  proved require @answers_for(window, base)
   claim result == @count_above(level - base, window.start, window.end)
 
   if window.is_empty() { return 0 }
@@ -233,7 +240,7 @@ pub fn Tree.length_above(self, level: Int, window: Span, base: Int) -> u64 {
     return summary.above_lowest + tail
   }
 
-  :branch(branch) = self else panic("a leaf has only one depth")
+  :branch(branch) = self else never  // A leaf has only one depth, so it was answered above.
   (before, after) = branch.divide(window)
   proof count_divides(self, level - base, window.start, before.end, window.end)
   branch.left.length_above(level, before, base)
@@ -257,7 +264,7 @@ table Side.opposite(self) -> Side {
 
 // The first position of a window whose depth is on this side of `level`, or else the window's end.
 fn Tree.find_or_end(self, side: Side, level: Int, window: Span, base: Int) -> Int {
-  proved require @answers_for(window)
+  proved require @answers_for(window, base)
   claim window.start <= result <= window.end
   claim every position in window.start..result { not side.holds(base + @depth(position), level) }
   claim result == window.end or side.holds(base + @depth(result), level)
@@ -321,7 +328,7 @@ pub fn Tree.stretches_at_most(self, level: Int, window: Span) -> List<Span> {
 
 // The greatest depth in a window, or `so_far` if none is greater.
 pub fn Tree.greatest_depth(self, so_far: Int, window: Span, base: Int) -> Int {
-  proved require @answers_for(window)
+  proved require @answers_for(window, base)
   claim result >= so_far
   claim every position in window.start..window.end { base + @depth(position) <= result }
   claim result == so_far

@@ -13,16 +13,16 @@ pub spec fn Tree.depth(self, position: Int) -> Int {
 // Whether this is a sound tree for the whole line.
 pub spec fn Tree.is_whole(self) -> Bool { @is_sound() and @summary().first == whole_line.start }
 
-// Whether this subtree can be asked about a window.
-pub spec fn Tree.answers_for(self, window: Span) -> Bool {
-  @is_sound() and (window.is_empty() or window.start >= @summary().first)
+// Whether this subtree can be asked about a window, when the depth just before it is `base`.
+pub spec fn Tree.answers_for(self, window: Span, base: Int) -> Bool {
+  @is_sound() and @fits_on(base) and (window.is_empty() or window.start >= @summary().first)
 }
 
 spec fn Side.holds(self, depth: Int, level: Int) -> Bool { (depth > level) == (self is :above) }
 
 // Whether it's a trie with no needless step, and its summaries are up to date.
 spec fn Tree.is_sound(self) -> Bool {
-  claim if result { @summary().first <= @summary().last }
+  claim if result { @summary().is_consistent() }
 
   :branch(branch) = self else return true
   (left, right) = (branch.left.summary(), branch.right.summary())
@@ -32,6 +32,10 @@ spec fn Tree.is_sound(self) -> Bool {
     and not branch.right.is_needless()
     and are_siblings(left.first, left.last, right.first, right.last)
     and branch.summary.describes(left, right)
+}
+
+spec fn Summary.is_consistent(self) -> Bool {
+  @lowest <= @change <= @highest and @above_lowest <= @last - @first
 }
 
 spec fn Summary.describes(self, left: Summary, right: Summary) -> Bool {
@@ -87,4 +91,25 @@ spec fn Tree.peak(self) -> Int {
     :branch(branch) if branch.left.summary().highest == branch.summary.highest => branch.left.peak()
     :branch(branch) => branch.right.peak()
   }
+}
+
+// A position at which a tree is as shallow as its summary says that it gets.
+spec fn Tree.trough(self) -> Int {
+  claim if @is_sound() {
+    @summary().first <= result <= @summary().last and @depth(result) == @summary().lowest
+  }
+
+  match self {
+    :leaf(step) => step.position
+    :branch(branch) if branch.left.summary().lowest == branch.summary.lowest => branch.left.trough()
+    :branch(branch) => branch.right.trough()
+  }
+}
+
+pub proof fn depths_bound_summary(tree: Tree, most: Int) {
+  require tree.is_sound(), every position: Int { 0 <= tree.depth(position) <= most }
+
+  claim 0 <= tree.summary().lowest and tree.summary().highest <= most
+
+  prove tree.depth(tree.trough()) >= 0 and tree.depth(tree.peak()) <= most
 }
