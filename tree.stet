@@ -311,7 +311,7 @@ pub fn Tree.stretches_at_most(self, level: Int, window: Span) -> List<Span> {
 
   var stretches = List<Span>(), rest = window
   while @first_stretch(:at_most, level, rest) is some(stretch) {
-    decreases rest.length()
+    decreases rest.end - rest.start
     invariant window.start <= rest.start and rest.end == window.end
     invariant every earlier in stretches { earlier.end <= rest.start }
     invariant stretches.is_empty() or rest.is_empty() or @depth(rest.start) > level
@@ -320,10 +320,17 @@ pub fn Tree.stretches_at_most(self, level: Int, window: Span) -> List<Span> {
     }
 
     stretches.push(stretch)
-    rest = Span(stretch.end, window.end)
+    rest = skip_to(rest, stretch.end)
   }
 
   stretches
+}
+
+// What's left of a window from a later position on.
+fn skip_to(window: Span, position: Int) -> Span {
+  require window.start < position <= window.end
+
+  Span(position, window.end)
 }
 
 // The greatest depth in a window, or `so_far` if none is greater.
