@@ -9,6 +9,7 @@ must terminate
 
 part proofs/ends
 
+import cost
 import ./span as spans
 import ./tree { Tree }
 
@@ -79,6 +80,9 @@ spec fn are_oldest_first(handles: [Handle]) -> Bool {
   every j in 0..handles.size, i in 0..j { handles[i].serial < handles[j].serial }
 }
 
+// The steps that it takes to go down the longest path of the tree, which are never more than 65.
+spec fn Line.path_steps(self) -> Int { @depths.height() + 1 }
+
 pub fn Line.new() -> Line {
   claim never panics
   claim result.span_count() == 0
@@ -90,6 +94,7 @@ pub fn Line.new() -> Line {
 pub fn Line.add(edit self, span: Span) -> Handle {
   // Only the count of serials can overflow, which takes 2^63 calls.
   claim never panics except [Line.add, "deep recursion"]
+  claim cost.steps() <= 2 * (old self).path_steps()
   claim (old self).get(result) is none and @get(result) == span
   claim every other: Handle { other == result or @get(other) == (old self).get(other) }
   claim every earlier, _ in old @live { earlier.serial < result.serial }
@@ -105,6 +110,7 @@ pub fn Line.add(edit self, span: Span) -> Handle {
 // Takes a span off the line, and returns it.
 pub fn Line.withdraw(edit self, handle: Handle) -> Span fails NotLive {
   claim never panics except ["deep recursion"]
+  claim cost.steps() <= 2 * (old self).path_steps()
   claim fails == ((old self).get(handle) is none)
   claim if succeeds {
     (old self).get(handle) == result and @get(handle) is none
@@ -140,6 +146,7 @@ pub fn Line.handles(self) -> List<Handle> {
 // The number of live spans that contain a position.
 pub fn Line.depth_at(self, position: Int) -> Depth {
   claim never panics except ["deep recursion"]
+  claim cost.steps() <= @path_steps()
   claim result == spans_over(@live, position)
 
   @depths.depth_at(position)
@@ -162,9 +169,11 @@ pub fn Line.profile(self, window: Span = whole_line) -> List<Run> {
 // How many positions of a window are covered by at least this many spans.
 pub fn Line.covered_length(self, at_least: Depth = 1, window: Span = whole_line) -> u64 {
   claim never panics except ["deep recursion"]
+  claim if at_least <= 1 { cost.steps() <= 4 * @path_steps() }
   claim result == range_list(window.start, window.end)
     .count(position => spans_over(@live, position) >= at_least)
 
+  proof tree.depths_bound_summary(@depths, @live.size)
   @depths.length_above(at_least - 1, window, 0)
 }
 
@@ -172,6 +181,7 @@ pub fn Line.covered_length(self, at_least: Depth = 1, window: Span = whole_line)
 // recovers or the window ends.
 pub fn Line.next_thin(self, required: Depth, window: Span) -> Span? {
   claim never panics except ["deep recursion"]
+  claim cost.steps() <= 12 * @path_steps()
   claim every position in window.start..(result?.start else window.end) {
     spans_over(@live, position) >= required
   }
@@ -200,6 +210,7 @@ pub fn Line.thin_stretches(self, required: Depth, window: Span) -> List<Span> {
 // covers any of the window.
 pub fn Line.deepest(self, window: Span = whole_line) -> Run? {
   claim never panics except ["deep recursion"]
+  claim cost.steps() <= 16 * @path_steps()
   claim every position in window.start..window.end {
     spans_over(@live, position) <= (result?.depth else 0)
   }
@@ -240,6 +251,7 @@ pub fn Line.exposed_by(self, handle: Handle, required: Depth) -> List<Span> fail
 // Whether every position of a span would have the required depth without it.
 pub fn Line.is_spare(self, handle: Handle, required: Depth) -> Bool fails NotLive {
   claim never panics except ["deep recursion"]
+  claim cost.steps() <= 6 * @path_steps()
   claim fails == (@get(handle) is none)
   claim if succeeds { result == can_spare(@live, handle, required) }
 

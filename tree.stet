@@ -7,8 +7,9 @@
 // A subtree knows nothing of the steps to its left, and counts depth from 0. That's why a span of
 // any length changes just two paths.
 
-part proofs/depths, proofs/lengths, proofs/overflow, proofs/shape, proofs/size
+part proofs/costs, proofs/depths, proofs/lengths, proofs/overflow, proofs/shape, proofs/size
 
+import cost
 import ./span { Run, Span, any_contains, are_apart_in, fill_window, whole_line }
 
 pub type Tree = leaf(Step) | branch(Box<Branch>)
@@ -77,6 +78,7 @@ fn join(take left: Tree, take right: Tree) -> Tree {
 // Changes the depth of every position in a span.
 pub fn Tree.deepen(edit self, span: Span, change: Int) {
   proved require @is_whole() and change != 0 and @has_room_for(2 * change)
+  claim cost.steps() <= 2 * (old self).height() + 1
   claim @is_whole()
   claim every position: Int {
     @depth(position)
@@ -91,6 +93,8 @@ pub fn Tree.deepen(edit self, span: Span, change: Int) {
 fn Tree.add_step(edit self, step: Step) {
   proved require @is_sound() and not @is_needless() and step.change != 0
   proved require @has_room_for(step.change)
+  claim cost.steps() <= (old self).height()
+  claim @height() <= (old self).height() + 1
   claim @is_sound()
   claim @summary().has_moved_by(step.change, (old self).summary())
   claim @summary().first >= min((old self).summary().first, step.position)
@@ -170,6 +174,7 @@ fn shared_bits(a: Int, b: Int) -> Int { (u64.wrap(a) ^ u64.wrap(b)).leading_zero
 pub fn Tree.depth_at(self, position: Int) -> Int {
   proved require @is_sound() and position >= @summary().first
   claim result == @depth(position)
+  claim cost.steps() <= @height()
 
   match self {
     :leaf(step) => step.change
@@ -219,6 +224,7 @@ pub fn Tree.list_runs(self, window: Span, base: Int, edit runs: List<Run>) {
 pub fn Tree.length_above(self, level: Int, window: Span, base: Int) -> u64 {
   proved require @answers_for(window, base)
   claim result == @count_above(level - base, window.start, window.end)
+  claim if base + @summary().lowest >= level { cost.steps() <= @edge_work(window) }
 
   if window.is_empty() { return 0 }
   summary = @summary()
@@ -265,6 +271,7 @@ table Side.opposite(self) -> Side {
 // The first position of a window whose depth is on this side of `level`, or else the window's end.
 fn Tree.find_or_end(self, side: Side, level: Int, window: Span, base: Int) -> Int {
   proved require @answers_for(window, base)
+  claim cost.steps() <= @edge_work(window) + if result < window.end { 2 * @height() } else { 0 }
   claim window.start <= result <= window.end
   claim every position in window.start..result { not side.holds(base + @depth(position), level) }
   claim result == window.end or side.holds(base + @depth(result), level)
@@ -285,6 +292,7 @@ fn Tree.find_or_end(self, side: Side, level: Int, window: Span, base: Int) -> In
 // Whether every position of a window is deeper than `level`.
 pub fn Tree.is_all_above(self, level: Int, window: Span) -> Bool {
   proved require @is_whole()
+  claim cost.steps() <= 6 * @height()
   claim result == every position in window.start..window.end { @depth(position) > level }
 
   @find_or_end(:at_most, level, window, 0) == window.end
@@ -293,6 +301,7 @@ pub fn Tree.is_all_above(self, level: Int, window: Span) -> Bool {
 // The first stretch of a window whose depths are on this side of `level`, as far as it goes.
 pub fn Tree.first_stretch(self, side: Side, level: Int, window: Span) -> Span? {
   proved require @is_whole()
+  claim cost.steps() <= 12 * @height()
   claim if result is some(found) { window.start <= found.start < found.end <= window.end }
 
   start = @find_or_end(side, level, window, 0)
@@ -336,6 +345,7 @@ fn skip_to(window: Span, position: Int) -> Span {
 // The greatest depth in a window, or `so_far` if none is greater.
 pub fn Tree.greatest_depth(self, so_far: Int, window: Span, base: Int) -> Int {
   proved require @answers_for(window, base)
+  claim cost.steps() <= @edge_work(window)
   claim result >= so_far
   claim every position in window.start..window.end { base + @depth(position) <= result }
   claim result == so_far
