@@ -156,6 +156,7 @@ pub fn Line.depth_at(self, position: Int) -> Depth {
 // depth 0, so the runs fill the window.
 pub fn Line.profile(self, window: Span = whole_line) -> List<Run> {
   claim never panics except ["deep recursion"]
+  claim cost.steps() <= 4 * @path_steps() + 2 * result.size
   claim spans.fill_window(result, 0, window)
   claim every run in result {
     every position in run.span.start..run.span.end { spans_over(@live, position) == run.depth }
@@ -169,11 +170,13 @@ pub fn Line.profile(self, window: Span = whole_line) -> List<Run> {
 // How many positions of a window are covered by at least this many spans.
 pub fn Line.covered_length(self, at_least: Depth = 1, window: Span = whole_line) -> u64 {
   claim never panics except ["deep recursion"]
+  claim cost.steps() <= 4 * @span_count()
   claim if at_least <= 1 { cost.steps() <= 4 * @path_steps() }
   claim result == range_list(window.start, window.end)
     .count(position => spans_over(@live, position) >= at_least)
 
   proof tree.depths_bound_summary(@depths, @live.size)
+  proof a_span_costs_at_most_two_branches(self)
   @depths.length_above(at_least - 1, window, 0)
 }
 
@@ -198,6 +201,7 @@ pub fn Line.next_thin(self, required: Depth, window: Span) -> Span? {
 // All the stretches of a window that have less than the required depth, in order.
 pub fn Line.thin_stretches(self, required: Depth, window: Span) -> List<Span> {
   claim never panics except ["deep recursion"]
+  claim cost.steps() <= 12 * @path_steps() * (result.size + 1)
   claim spans.are_apart_in(result, window)
   claim every position in window.start..window.end {
     spans.any_contains(result, position) == (spans_over(@live, position) < required)
@@ -237,6 +241,7 @@ pub fn Line.deepest(self, window: Span = whole_line) -> Run? {
 // including any that are too thin already. There are none exactly when the span is spare.
 pub fn Line.exposed_by(self, handle: Handle, required: Depth) -> List<Span> fails NotLive {
   claim never panics except ["deep recursion"]
+  claim if succeeds { cost.steps() <= 12 * @path_steps() * (result.size + 1) }
   claim fails == (@get(handle) is none)
   claim if succeeds and @get(handle) is some(own) {
     spans.are_apart_in(result, own) and every position in own.start..own.end {

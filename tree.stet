@@ -196,6 +196,8 @@ fn Branch.divide(self, window: Span) -> (Span, Span) {
 // this subtree, and a window that isn't empty starts at or after the subtree's first step.
 pub fn Tree.list_runs(self, window: Span, base: Int, edit runs: List<Run>) {
   proved require @answers_for(window, base)
+  claim cost.steps()
+    <= if window.is_empty() { 0 } else { @edge_work(window) + 2 * (runs.size - old runs.size - 1) }
   claim (old runs).is_prefix_of(runs) and fill_window(runs, old runs.size, window)
   claim every i in (old runs.size)..runs.size {
     every position in runs[i].span.start..runs[i].span.end {
@@ -224,6 +226,7 @@ pub fn Tree.list_runs(self, window: Span, base: Int, edit runs: List<Run>) {
 pub fn Tree.length_above(self, level: Int, window: Span, base: Int) -> u64 {
   proved require @answers_for(window, base)
   claim result == @count_above(level - base, window.start, window.end)
+  claim cost.steps() <= 2 * @branch_count()
   claim if base + @summary().lowest >= level { cost.steps() <= @edge_work(window) }
 
   if window.is_empty() { return 0 }
@@ -313,6 +316,7 @@ pub fn Tree.first_stretch(self, side: Side, level: Int, window: Span) -> Span? {
 pub fn Tree.stretches_at_most(self, level: Int, window: Span) -> List<Span> {
   proved require @is_whole()
   claim terminates
+  claim cost.steps() <= 12 * (@height() + 1) * (result.size + 1)
   claim are_apart_in(result, window)
   claim every position in window.start..window.end {
     any_contains(result, position) == (@depth(position) <= level)
@@ -321,6 +325,7 @@ pub fn Tree.stretches_at_most(self, level: Int, window: Span) -> List<Span> {
   var stretches = List<Span>(), rest = window
   while @first_stretch(:at_most, level, rest) is some(stretch) {
     decreases rest.end - rest.start
+    invariant cost.steps() <= 12 * (@height() + 1) * stretches.size
     invariant window.start <= rest.start and rest.end == window.end
     invariant every earlier in stretches { earlier.end <= rest.start }
     invariant stretches.is_empty() or rest.is_empty() or @depth(rest.start) > level

@@ -12,7 +12,7 @@ pub spec fn Tree.leaves(self) -> [Int] {
 
 // A leaf is kept inside its parent, so this is all that a tree allocates.
 pub spec fn Tree.branch_count(self) -> Int {
-  claim result == @leaves().size - 1
+  claim result >= 0 and result == @leaves().size - 1
 
   match self {
     :leaf(_) => 0
