@@ -171,6 +171,8 @@ pub fn Line.profile(self, window: Span = whole_line) -> List<Run> {
 pub fn Line.covered_length(self, at_least: Depth = 1, window: Span = whole_line) -> u64 {
   claim never panics except ["deep recursion"]
   claim cost.steps() <= 4 * @span_count()
+  claim cost.steps()
+    <= (4 + 2 * @depths.crossings(at_least - 1, window.start, window.end)) * @path_steps()
   claim if at_least <= 1 { cost.steps() <= 4 * @path_steps() }
   claim result == range_list(window.start, window.end)
     .count(position => spans_over(@live, position) >= at_least)

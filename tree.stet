@@ -227,6 +227,8 @@ pub fn Tree.length_above(self, level: Int, window: Span, base: Int) -> u64 {
   proved require @answers_for(window, base)
   claim result == @count_above(level - base, window.start, window.end)
   claim cost.steps() <= 2 * @branch_count()
+  claim cost.steps()
+    <= @edge_work(window) + 2 * @height() * @crossings(level - base, window.start, window.end)
   claim if base + @summary().lowest >= level { cost.steps() <= @edge_work(window) }
 
   if window.is_empty() { return 0 }
@@ -252,6 +254,8 @@ pub fn Tree.length_above(self, level: Int, window: Span, base: Int) -> u64 {
   :branch(branch) = self else never  // A leaf has only one depth, so it was answered above.
   (before, after) = branch.divide(window)
   proof count_divides(self, level - base, window.start, before.end, window.end)
+  proof crossings_divide(self, level - base, window.start, before.end, window.end)
+  proof mixed_subtree_crosses(self, level - base, window.start, window.end)
   branch.left.length_above(level, before, base)
     + branch.right.length_above(level, after, base + branch.left.summary().change)
 }
