@@ -1,3 +1,5 @@
+import random
+
 fn Tree.positions(self) -> List<Int> {
   match self {
     :leaf(step) => [step.position]
@@ -53,6 +55,12 @@ test "a tree shows no trace of its history" (kept: List<(Int, Int)>, gone: List<
 
 test "spans that are added in order make a low tree" {
   expect tree_of(List.filled_by(512, i => Span(2 * i, 2 * i + 1))).measured_height() == 11
+}
+
+test "spans at random places make a low tree" {
+  var rng = random.new(each(1, 2, 3))
+  ends = List.filled_by(512, _ => (rng.below(1 << 62), rng.below(1 << 62)))
+  expect tree_of(spans_between(ends)).measured_height() <= 16
 }
 
 test "ends that part at every bit make a tree of 64 levels" {

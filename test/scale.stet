@@ -1,21 +1,24 @@
 // Piles many spans on a line, checks its reports against a sweep over their sorted ends, and prints
-// how long each call takes. An argument sets the number of spans.
+// how long each call takes. It fails if one is far too slow. An argument sets the number of spans.
 
 import coverage { Line, Span, whole_line }
 import random
 
 data WrongAnswer { call: Text }
+data TooSlow { call: Text, took: Duration, limit: Duration }
 
 fn confirm(is_right: Bool, call: Str) {
   if not is_right { fail WrongAnswer { call } }
 }
 
-fn timed<T, E>(label: Str, calls: Int, work: fn() -> T fails E) -> T fails E {
+type Timer { limit: Duration }
+
+fn Timer.run<T, E>(self, label: Str, calls: Int, work: fn() -> T fails E) -> T fails E | TooSlow {
   start = Clock.monotonic()
   answer = work()
-  Console.print(
-    "  {label}: {((Clock.monotonic() - start).micros() * 1000 / calls).with_commas()} ns a call"
-  )
+  took = Clock.monotonic() - start
+  Console.print("  {label}: {(took.micros() * 1000 / calls).with_commas()} ns a call")
+  if took > @limit { fail TooSlow { call: label, took, limit: @limit } }
   answer
 }
 
@@ -41,57 +44,73 @@ fn lengths_by_depth(spans: [Span]) -> List<u64> {
 
 fn exercise(name: Str, spans: [Span]) {
   Console.print("{spans.size} {name}")
+  start = Clock.monotonic()
   lengths = lengths_by_depth(spans)
+
+  // The limit goes by the sweep, so that it suits any machine. A call for each span takes as long
+  // as about 20 sweeps in all, and would take thousands if each call read the whole tree.
+  timer = Timer { limit: (Clock.monotonic() - start) * 300 + 2s }
   greatest = lengths.size - 1
   required = greatest.ceil_div(2)
 
   var line = Line()
-  handles = timed("add", spans.size, () => spans.map(span => line.add(span)))
+  handles = timer.run("add", spans.size, () => spans.map(span => line.add(span)))
   confirm(line.deepest()?.depth == greatest, "deepest")
   confirm(line.covered_length() == lengths[1..].sum(), "covered_length")
 
-  covered = timed("covered_length({required})", 1, () => line.covered_length(required))
+  covered = timer.run("covered_length({required})", 1, () => line.covered_length(required))
   confirm(covered == lengths[required..].sum(), "covered_length")
-  thin = timed("thin_stretches", 1, () => line.thin_stretches(required, whole_line))
+  thin = timer.run("thin_stretches", 1, () => line.thin_stretches(required, whole_line))
   confirm(thin.sum(span => span.length()) == lengths[..required].sum(), "thin_stretches")
 
   var profiled = List.filled(lengths.size, u64(0))
-  for run in timed("profile", 1, () => line.profile()) { profiled[run.depth] += run.span.length() }
+  for run in timer.run("profile", 1, () => line.profile()) {
+    profiled[run.depth] += run.span.length()
+  }
+
   confirm(profiled == lengths, "profile")
 
-  timed(
+  timer.run(
     "covered_length(1, span)",
     spans.size,
     () => for span in spans {
       confirm(line.covered_length(1, span) == span.length(), "covered_length")
     },
   )
-  timed(
+  timer.run(
+    "covered_length(1, from a span on)",
+    spans.size,
+    () => for span in spans {
+      onward = Span(span.start, whole_line.end)
+      confirm(line.covered_length(1, onward) >= span.length(), "covered_length")
+    },
+  )
+  timer.run(
     "deepest(span)",
     spans.size,
     () => for span in spans {
       confirm(line.deepest(span) is some(run) and span.contains(run.span.start), "deepest")
     },
   )
-  timed(
+  timer.run(
     "next_thin(1, span)",
     spans.size,
     () => for span in spans { confirm(line.next_thin(1, span) is none, "next_thin") },
   )
 
-  spare = timed(
+  spare = timer.run(
     "exposed_by",
     spans.size,
     () => handles.filter(handle => line.exposed_by(handle, 1).is_empty()),
   )
-  listed = timed("individually_spare", 1, () => line.individually_spare(1))
+  listed = timer.run("individually_spare", 1, () => line.individually_spare(1))
   confirm(listed == spare, "individually_spare")
 
-  _ = timed("withdraw_spares", 1, () => line.withdraw_spares(required))
+  _ = timer.run("withdraw_spares", 1, () => line.withdraw_spares(required))
   confirm(line.thin_stretches(required, whole_line) == thin, "withdraw_spares")
 
   left = line.handles()
-  timed("withdraw", left.size, () => for handle in left { _ = line.withdraw(handle) })
+  timer.run("withdraw", left.size, () => for handle in left { _ = line.withdraw(handle) })
   confirm(line.profile() == Line().profile(), "withdraw")
 }
 

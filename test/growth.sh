@@ -1,0 +1,36 @@
+#!/bin/sh
+# Checks how work and memory grow, which the proofs leave out for the calls that visit every span.
+# Stet counts both, so the figures are the same on any machine.
+set -eu
+
+# Runs a line for both choices of its `each`. The second may cost at most this many times the work
+# of the first, and this many times its memory.
+compare() {
+  work=$1 memory=$2 line=$3
+  report=$(stet eval coverage.stet --cost --for 5m <<END
+fn pile(count: Int, unit: Int = 1) -> Line {
+  var line = Line()
+  for i in 0..count { _ = line.add(Span(4 * i * unit, (4 * i + 13) * unit)) }
+  line
+}
+$line
+END
+  )
+  echo "$report"
+  echo "$report" | awk -v work="$work" -v memory="$memory" '
+    /PANIC/ { panicked = 1 }
+    $1 == "cost" { cases++; units[cases] = $4; bytes[cases] = $9 }
+    END { exit panicked || cases != 2 || units[2] > work * units[1] || bytes[2] > memory * bytes[1] }
+  ' || { echo "That's over $work times the work, or $memory times the memory."; exit 1; }
+}
+
+for call in 'handles()' 'individually_spare(1)' 'withdraw_spares(1)'; do
+  # With 16 times the spans, each path is a little longer too.
+  compare 24 16 "pile(each(2000, 32000)).$call.size"
+
+  # A span's length costs nothing.
+  compare 1.1 1 "pile(2000, each(1, 1000000000000)).$call.size"
+done
+
+# A withdrawn span leaves nothing behind.
+compare 16.5 1 'var line = Line(); for i in 0..each(2000, 32000) { line.withdraw(line.add(Span(i, i + 9))) }'
