@@ -276,7 +276,6 @@ pub fn Line.individually_spare(self, required: Depth) -> List<Handle> {
   handles = @handles()
   var spare = List<Handle>()
   for index, handle in handles {
-    invariant are_oldest_first(spare)
     invariant every other: Handle {
       spare.has(other) == (handles[..index].has(other) and can_spare(@live, other, required))
     }

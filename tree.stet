@@ -330,7 +330,6 @@ pub fn Tree.stretches_at_most(self, level: Int, window: Span) -> List<Span> {
   while @first_stretch(:at_most, level, rest) is some(stretch) {
     decreases rest.end - rest.start
     invariant cost.steps() <= 12 * (@height() + 1) * stretches.size
-    invariant window.start <= rest.start and rest.end == window.end
     invariant every earlier in stretches { earlier.end <= rest.start }
     invariant stretches.is_empty() or rest.is_empty() or @depth(rest.start) > level
     invariant every position in window.start..rest.start {

@@ -35,13 +35,6 @@ proof fn crossings_agree(tree: Tree, side: Tree, base: Int, level: Int, from: In
   claim tree.crossings(level, from, to) == side.crossings(level - base, from, to)
 }
 
-proof fn crossings_split(tree: Tree, level: Int, from: Int, middle: Int, to: Int) {
-  require from <= middle <= to
-
-  claim tree.crossings(level, from, to)
-    >= tree.crossings(level, from, middle) + tree.crossings(level, middle, to)
-}
-
 // A branch has all the crossings of its two sides.
 proof fn crossings_divide(tree: Tree, level: Int, from: Int, middle: Int, to: Int) {
   require tree.is_sound(), from <= middle <= to
@@ -53,7 +46,6 @@ proof fn crossings_divide(tree: Tree, level: Int, from: Int, middle: Int, to: In
         + sides.right.crossings(level - sides.left.summary().change, middle, to)
 
   if tree is :branch(Branch { left, right, .. }) {
-    crossings_split(tree, level, from, middle, to)
     crossings_agree(tree, left, 0, level, from, middle)
     crossings_agree(tree, right, left.summary().change, level, middle, to)
   }
