@@ -16,7 +16,9 @@
 4. A span is called spare only if every position in it keeps the required depth without it.
 5. Every report agrees with the depths: no thin position is missed, and none is counted twice.
 6. Time and memory depend on the number of spans, and not on their lengths: the tree has nodes only
-   where the ends of live spans fall.
+   where the ends of live spans fall, apart from one leaf at the start of the line.
+7. Every valid call ends without a panic. A reversed span or a negative required depth is stopped,
+   and never answered.
 
 ## Other rules
 - The greatest Int can end a span, so it's never inside one, and its depth is always 0.

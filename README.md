@@ -60,7 +60,34 @@ For any spans, windows and order of calls:
 - A span is called spare exactly when all its positions would have the required depth once it was withdrawn.
 - `withdraw_spares` makes no position too thin, takes nothing from one that already was, and leaves no spare span. The handles that it returns are those of the spans that it withdrew.
 - Covered lengths, profiles, the deepest run, and thin and exposed stretches are just what the table says, given those depths.
+- Every list of handles is oldest first, with none repeated.
+- Apart from one leaf at the start of the line, the trie has leaves only where the ends of live spans fall. It has at most two branches for each live span, and at most 64 on a path.
+- Every call ends, and no valid one panics or overflows, within the limits below.
+- These calls take at most this many steps. A *step* is about one recursive call or pass of a loop, and *p* is the number of nodes on the trie's longest path, which is at most 65.
 
-The proofs are about calls that return. Overflow, the order of a span's ends, and that a required depth isn't negative are checked at run time.
+| Call | Steps |
+|-|-|
+| `depth_at` | p |
+| `add`, `withdraw` | 2p |
+| `is_spare` | 6p |
+| `next_thin` | 12p |
+| `deepest` | 16p |
+| `covered_length(1)` | 4p |
+| `covered_length` at any depth | 4p, and 2p for each place in the window where the profile crosses that depth, but never more than 4 for each live span |
+| `profile` | 4p, and 2 for each run |
+| `thin_stretches`, and `exposed_by` of a live span | 12p, and 12p for each stretch |
 
-These are only tested: that valid calls finish without a panic, even at the extremes of Int; that handles are listed once each and oldest first; and that the trie has nodes only where ends fall, and at most 64 levels. The tests compare every call with a plain list of spans, and large piles with a sweep over their sorted ends.
+### Where the proofs stop
+- They assume that memory and the stack don't run out, and that a line is given fewer than 2⁶³ spans in its life. `stet add` reports 7 unproved guards for this: one is on that count, and six are on the stack, in recursions that go no deeper than the trie.
+- Steps are Stet's model of work, and not time. It takes a lookup in a Map to have a fixed cost.
+
+### Checked at run time
+A span whose ends are the wrong way round, or a negative required depth, stops the caller with a panic. Tests try both, and the second on every call that takes a depth.
+
+### Only tested
+- That `withdraw_spares` tries the oldest span first, which decides who goes when two are spare only because of each other.
+- The work of `handles`, `individually_spare` and `withdraw_spares`, which sort the handles, and a line's memory in bytes. test/growth.sh checks that both grow about as the number of live spans does, and not with their lengths.
+- That a path has about log₂ n branches if the ends are spread out.
+- Real time. test/scale.stet fails if a call is far too slow, but the figures under Cost were measured by hand.
+
+The tests also compare every call with a plain list of spans, and large piles with a sweep over their sorted ends.

@@ -1,4 +1,4 @@
-// Where a Line's tree has nodes, and how many. These hold for every Line, whatever its history.
+// Where a Line's tree has nodes, how many and how deep. These hold whatever the line's history.
 
 part of coverage
 
