@@ -63,30 +63,31 @@ For any spans, windows and order of calls:
 - Every list of handles is oldest first, with none repeated.
 - Apart from one leaf at the start of the line, the trie has leaves only where the ends of live spans fall. It has at most two branches for each live span, and at most 64 on a path.
 - Every call ends, and no valid one panics or overflows, within the limits below.
-- These calls take at most this many steps. A *step* is about one recursive call or pass of a loop, and *p* is the number of nodes on the trie's longest path, which is at most 65.
+- A call goes into at most this many of the trie's branches, where *h* is the number on its longest path.
 
-| Call | Steps |
+| Call | Branches |
 |-|-|
-| `depth_at` | p |
-| `add`, `withdraw` | 2p |
-| `is_spare` | 6p |
-| `next_thin` | 12p |
-| `deepest` | 16p |
-| `covered_length(1)` | 4p |
-| `covered_length` at any depth | 4p, and 2p for each place in the window where the profile crosses that depth, but never more than 4 for each live span |
-| `profile` | 4p, and 2 for each run |
-| `thin_stretches`, and `exposed_by` of a live span | 12p, and 12p for each stretch |
+| `depth_at` | h |
+| `add`, `withdraw` | 2h + 1 |
+| `is_spare` | 3h |
+| `next_thin` | 6h |
+| `deepest` | 8h |
+| `covered_length(1)` | 2h |
+| `covered_length` at any depth | 2h, and h for each place in the window where the profile crosses that depth, but never more than 2 for each live span |
+| `profile` | 2h, and 1 for each run |
+| `thin_stretches`, and `exposed_by` of a live span | 6h, and 6h for each stretch |
+| `individually_spare` | 3h for each live span |
 
 ### Where the proofs stop
 - They assume that memory and the stack don't run out, and that a line is given fewer than 2⁶³ spans in its life. `stet add` reports 7 unproved guards for this: one is on that count, and six are on the stack, in recursions that go no deeper than the trie.
-- Steps are Stet's model of work, and not time. It takes a lookup in a Map to have a fixed cost.
+- Branches are counted by the calls of the three functions that choose a way at one (proofs/costs.stet). Other work, such as a copy, a sort or a lookup in a Map, isn't counted.
 
 ### Checked at run time
 A span whose ends are the wrong way round, or a negative required depth, stops the caller with a panic. Tests try both, and the second on every call that takes a depth.
 
 ### Only tested
 - That `withdraw_spares` tries the oldest span first, which decides who goes when two are spare only because of each other.
-- The work of `handles`, `individually_spare` and `withdraw_spares`, which sort the handles, and a line's memory in bytes. test/growth.sh checks that both grow about as the number of live spans does, and not with their lengths.
+- That other work, all the work of `withdraw_spares`, and a line's memory in bytes. test/growth.sh checks that work and memory for each span stay about the same with 16 times as many spans, or with far longer ones.
 - That a path has about log₂ n branches if the ends are spread out.
 - Real time. test/scale.stet fails if a call is far too slow, but the figures under Cost were measured by hand.
 

@@ -9,9 +9,8 @@ must terminate
 
 part proofs/ends
 
-import cost
 import ./span as spans
-import ./tree { Tree }
+import ./tree { Tree, branches_entered }
 
 // The positions from `start` up to `end`, which isn't included. Make one with `Span(start, end)`.
 pub type Span = spans.Span
@@ -80,8 +79,8 @@ spec fn are_oldest_first(handles: [Handle]) -> Bool {
   every j in 0..handles.size, i in 0..j { handles[i].serial < handles[j].serial }
 }
 
-// The steps that it takes to go down the longest path of the tree, which are never more than 65.
-spec fn Line.path_steps(self) -> Int { @depths.height() + 1 }
+// The number of branches on the tree's longest path, which is never more than 64.
+spec fn Line.height(self) -> Int { @depths.height() }
 
 pub fn Line.new() -> Line {
   claim never panics
@@ -94,7 +93,7 @@ pub fn Line.new() -> Line {
 pub fn Line.add(edit self, span: Span) -> Handle {
   // Only the count of serials can overflow, which takes 2^63 calls.
   claim never panics except [Line.add, "deep recursion"]
-  claim cost.steps() <= 2 * (old self).path_steps()
+  claim branches_entered() <= 2 * (old self).height() + 1
   claim (old self).get(result) is none and @get(result) == span
   claim every other: Handle { other == result or @get(other) == (old self).get(other) }
   claim every earlier, _ in old @live { earlier.serial < result.serial }
@@ -110,7 +109,7 @@ pub fn Line.add(edit self, span: Span) -> Handle {
 // Takes a span off the line, and returns it.
 pub fn Line.withdraw(edit self, handle: Handle) -> Span fails NotLive {
   claim never panics except ["deep recursion"]
-  claim cost.steps() <= 2 * (old self).path_steps()
+  claim branches_entered() <= 2 * (old self).height() + 1
   claim fails == ((old self).get(handle) is none)
   claim if succeeds {
     (old self).get(handle) == result and @get(handle) is none
@@ -146,7 +145,7 @@ pub fn Line.handles(self) -> List<Handle> {
 // The number of live spans that contain a position.
 pub fn Line.depth_at(self, position: Int) -> Depth {
   claim never panics except ["deep recursion"]
-  claim cost.steps() <= @path_steps()
+  claim branches_entered() <= @height()
   claim result == spans_over(@live, position)
 
   @depths.depth_at(position)
@@ -156,7 +155,7 @@ pub fn Line.depth_at(self, position: Int) -> Depth {
 // depth 0, so the runs fill the window.
 pub fn Line.profile(self, window: Span = whole_line) -> List<Run> {
   claim never panics except ["deep recursion"]
-  claim cost.steps() <= 4 * @path_steps() + 2 * result.size
+  claim branches_entered() <= 2 * @height() + result.size
   claim spans.fill_window(result, 0, window)
   claim every run in result {
     every position in run.span.start..run.span.end { spans_over(@live, position) == run.depth }
@@ -170,10 +169,10 @@ pub fn Line.profile(self, window: Span = whole_line) -> List<Run> {
 // How many positions of a window are covered by at least this many spans.
 pub fn Line.covered_length(self, at_least: Depth = 1, window: Span = whole_line) -> u64 {
   claim never panics except ["deep recursion"]
-  claim cost.steps() <= 4 * @span_count()
-  claim cost.steps()
-    <= (4 + 2 * @depths.crossings(at_least - 1, window.start, window.end)) * @path_steps()
-  claim if at_least <= 1 { cost.steps() <= 4 * @path_steps() }
+  claim branches_entered() <= 2 * @span_count()
+  claim branches_entered()
+    <= (2 + @depths.crossings(at_least - 1, window.start, window.end)) * @height()
+  claim if at_least <= 1 { branches_entered() <= 2 * @height() }
   claim result == range_list(window.start, window.end)
     .count(position => spans_over(@live, position) >= at_least)
 
@@ -186,7 +185,7 @@ pub fn Line.covered_length(self, at_least: Depth = 1, window: Span = whole_line)
 // recovers or the window ends.
 pub fn Line.next_thin(self, required: Depth, window: Span) -> Span? {
   claim never panics except ["deep recursion"]
-  claim cost.steps() <= 12 * @path_steps()
+  claim branches_entered() <= 6 * @height()
   claim every position in window.start..(result?.start else window.end) {
     spans_over(@live, position) >= required
   }
@@ -203,7 +202,7 @@ pub fn Line.next_thin(self, required: Depth, window: Span) -> Span? {
 // All the stretches of a window that have less than the required depth, in order.
 pub fn Line.thin_stretches(self, required: Depth, window: Span) -> List<Span> {
   claim never panics except ["deep recursion"]
-  claim cost.steps() <= 12 * @path_steps() * (result.size + 1)
+  claim branches_entered() <= 6 * @height() * (result.size + 1)
   claim spans.are_apart_in(result, window)
   claim every position in window.start..window.end {
     spans.any_contains(result, position) == (spans_over(@live, position) < required)
@@ -216,7 +215,7 @@ pub fn Line.thin_stretches(self, required: Depth, window: Span) -> List<Span> {
 // covers any of the window.
 pub fn Line.deepest(self, window: Span = whole_line) -> Run? {
   claim never panics except ["deep recursion"]
-  claim cost.steps() <= 16 * @path_steps()
+  claim branches_entered() <= 8 * @height()
   claim every position in window.start..window.end {
     spans_over(@live, position) <= (result?.depth else 0)
   }
@@ -243,7 +242,7 @@ pub fn Line.deepest(self, window: Span = whole_line) -> Run? {
 // including any that are too thin already. There are none exactly when the span is spare.
 pub fn Line.exposed_by(self, handle: Handle, required: Depth) -> List<Span> fails NotLive {
   claim never panics except ["deep recursion"]
-  claim if succeeds { cost.steps() <= 12 * @path_steps() * (result.size + 1) }
+  claim if succeeds { branches_entered() <= 6 * @height() * (result.size + 1) }
   claim fails == (@get(handle) is none)
   claim if succeeds and @get(handle) is some(own) {
     spans.are_apart_in(result, own) and every position in own.start..own.end {
@@ -258,7 +257,7 @@ pub fn Line.exposed_by(self, handle: Handle, required: Depth) -> List<Span> fail
 // Whether every position of a span would have the required depth without it.
 pub fn Line.is_spare(self, handle: Handle, required: Depth) -> Bool fails NotLive {
   claim never panics except ["deep recursion"]
-  claim cost.steps() <= 6 * @path_steps()
+  claim branches_entered() <= 3 * @height()
   claim fails == (@get(handle) is none)
   claim if succeeds { result == can_spare(@live, handle, required) }
 
@@ -270,12 +269,14 @@ pub fn Line.is_spare(self, handle: Handle, required: Depth) -> Bool fails NotLiv
 // only because of each other, so to withdraw more than one, use `withdraw_spares`.
 pub fn Line.individually_spare(self, required: Depth) -> List<Handle> {
   claim never panics except ["deep recursion"]
+  claim branches_entered() <= 3 * @height() * @span_count()
   claim every handle: Handle { result.has(handle) == can_spare(@live, handle, required) }
   claim are_oldest_first(result)
 
   handles = @handles()
   var spare = List<Handle>()
   for index, handle in handles {
+    invariant branches_entered() <= 3 * @height() * index
     invariant every other: Handle {
       spare.has(other) == (handles[..index].has(other) and can_spare(@live, other, required))
     }

@@ -9,7 +9,6 @@
 
 part proofs/costs, proofs/depths, proofs/lengths, proofs/overflow, proofs/shape, proofs/size
 
-import cost
 import ./span { Run, Span, any_contains, are_apart_in, fill_window, whole_line }
 
 pub type Tree = leaf(Step) | branch(Box<Branch>)
@@ -78,7 +77,7 @@ fn join(take left: Tree, take right: Tree) -> Tree {
 // Changes the depth of every position in a span.
 pub fn Tree.deepen(edit self, span: Span, change: Int) {
   proved require @is_whole() and change != 0 and @has_room_for(2 * change)
-  claim cost.steps() <= 2 * (old self).height() + 1
+  claim branches_entered() <= 2 * (old self).height() + 1
   claim @is_whole()
   claim every position: Int {
     @depth(position)
@@ -93,7 +92,7 @@ pub fn Tree.deepen(edit self, span: Span, change: Int) {
 fn Tree.add_step(edit self, step: Step) {
   proved require @is_sound() and not @is_needless() and step.change != 0
   proved require @has_room_for(step.change)
-  claim cost.steps() <= (old self).height()
+  claim branches_entered() <= (old self).height()
   claim @height() <= (old self).height() + 1
   claim @is_sound()
   claim @summary().has_moved_by(step.change, (old self).summary())
@@ -174,17 +173,19 @@ fn shared_bits(a: Int, b: Int) -> Int { (u64.wrap(a) ^ u64.wrap(b)).leading_zero
 pub fn Tree.depth_at(self, position: Int) -> Int {
   proved require @is_sound() and position >= @summary().first
   claim result == @depth(position)
-  claim cost.steps() <= @height()
+  claim branches_entered() <= @height()
 
   match self {
     :leaf(step) => step.change
-    :branch(branch) => if position < branch.right.summary().first {
+    :branch(branch) => if branch.has_on_left(position) {
       branch.left.depth_at(position)
     } else {
       branch.left.summary().change + branch.right.depth_at(position)
     }
   }
 }
+
+fn Branch.has_on_left(self, position: Int) -> Bool { position < @right.summary().first }
 
 // Divides a window between the two subtrees. Either part may be empty.
 fn Branch.divide(self, window: Span) -> (Span, Span) {
@@ -196,8 +197,8 @@ fn Branch.divide(self, window: Span) -> (Span, Span) {
 // this subtree, and a window that isn't empty starts at or after the subtree's first step.
 pub fn Tree.list_runs(self, window: Span, base: Int, edit runs: List<Run>) {
   proved require @answers_for(window, base)
-  claim cost.steps()
-    <= if window.is_empty() { 0 } else { @edge_work(window) + 2 * (runs.size - old runs.size - 1) }
+  claim branches_entered()
+    <= if window.is_empty() { 0 } else { @edge_work(window) + runs.size - old runs.size - 1 }
   claim (old runs).is_prefix_of(runs) and fill_window(runs, old runs.size, window)
   claim every i in (old runs.size)..runs.size {
     every position in runs[i].span.start..runs[i].span.end {
@@ -226,10 +227,9 @@ pub fn Tree.list_runs(self, window: Span, base: Int, edit runs: List<Run>) {
 pub fn Tree.length_above(self, level: Int, window: Span, base: Int) -> u64 {
   proved require @answers_for(window, base)
   claim result == @count_above(level - base, window.start, window.end)
-  claim cost.steps() <= 2 * @branch_count()
-  claim cost.steps()
-    <= @edge_work(window) + 2 * @height() * @crossings(level - base, window.start, window.end)
-  claim if base + @summary().lowest >= level { cost.steps() <= @edge_work(window) }
+  claim branches_entered() <= @branch_count()
+  claim branches_entered() <= @counting_work(level - base, window)
+  claim if base + @summary().lowest >= level { branches_entered() <= @edge_work(window) }
 
   if window.is_empty() { return 0 }
   summary = @summary()
@@ -254,8 +254,7 @@ pub fn Tree.length_above(self, level: Int, window: Span, base: Int) -> u64 {
   :branch(branch) = self else never  // A leaf has only one depth, so it was answered above.
   (before, after) = branch.divide(window)
   proof count_divides(self, level - base, window.start, before.end, window.end)
-  proof crossings_divide(self, level - base, window.start, before.end, window.end)
-  proof mixed_subtree_crosses(self, level - base, window.start, window.end)
+  proof crossings_pay_for_branch(self, level - base, window, before, after)
   branch.left.length_above(level, before, base)
     + branch.right.length_above(level, after, base + branch.left.summary().change)
 }
@@ -278,7 +277,7 @@ table Side.opposite(self) -> Side {
 // The first position of a window whose depth is on this side of `level`, or else the window's end.
 fn Tree.find_or_end(self, side: Side, level: Int, window: Span, base: Int) -> Int {
   proved require @answers_for(window, base)
-  claim cost.steps() <= @edge_work(window) + if result < window.end { 2 * @height() } else { 0 }
+  claim branches_entered() <= @edge_work(window) + if result < window.end { @height() } else { 0 }
   claim window.start <= result <= window.end
   claim every position in window.start..result { not side.holds(base + @depth(position), level) }
   claim result == window.end or side.holds(base + @depth(result), level)
@@ -291,6 +290,9 @@ fn Tree.find_or_end(self, side: Side, level: Int, window: Span, base: Int) -> In
 
   :branch(branch) = self else return window.start
   (before, after) = branch.divide(window)
+
+  // A subtree that has such a depth, and is wholly in the window, isn't searched in vain.
+  prove side.holds(base + @depth(@peak()), level) or side.holds(base + @depth(@trough()), level)
   found = branch.left.find_or_end(side, level, before, base)
   if found < before.end { return found }
   branch.right.find_or_end(side, level, after, base + branch.left.summary().change)
@@ -299,7 +301,7 @@ fn Tree.find_or_end(self, side: Side, level: Int, window: Span, base: Int) -> In
 // Whether every position of a window is deeper than `level`.
 pub fn Tree.is_all_above(self, level: Int, window: Span) -> Bool {
   proved require @is_whole()
-  claim cost.steps() <= 6 * @height()
+  claim branches_entered() <= 3 * @height()
   claim result == every position in window.start..window.end { @depth(position) > level }
 
   @find_or_end(:at_most, level, window, 0) == window.end
@@ -308,7 +310,7 @@ pub fn Tree.is_all_above(self, level: Int, window: Span) -> Bool {
 // The first stretch of a window whose depths are on this side of `level`, as far as it goes.
 pub fn Tree.first_stretch(self, side: Side, level: Int, window: Span) -> Span? {
   proved require @is_whole()
-  claim cost.steps() <= 12 * @height()
+  claim branches_entered() <= 6 * @height()
   claim if result is some(found) { window.start <= found.start < found.end <= window.end }
 
   start = @find_or_end(side, level, window, 0)
@@ -320,7 +322,7 @@ pub fn Tree.first_stretch(self, side: Side, level: Int, window: Span) -> Span? {
 pub fn Tree.stretches_at_most(self, level: Int, window: Span) -> List<Span> {
   proved require @is_whole()
   claim terminates
-  claim cost.steps() <= 12 * (@height() + 1) * (result.size + 1)
+  claim branches_entered() <= 6 * @height() * (result.size + 1)
   claim are_apart_in(result, window)
   claim every position in window.start..window.end {
     any_contains(result, position) == (@depth(position) <= level)
@@ -329,7 +331,7 @@ pub fn Tree.stretches_at_most(self, level: Int, window: Span) -> List<Span> {
   var stretches = List<Span>(), rest = window
   while @first_stretch(:at_most, level, rest) is some(stretch) {
     decreases rest.end - rest.start
-    invariant cost.steps() <= 12 * (@height() + 1) * stretches.size
+    invariant branches_entered() <= 6 * @height() * stretches.size
     invariant every earlier in stretches { earlier.end <= rest.start }
     invariant stretches.is_empty() or rest.is_empty() or @depth(rest.start) > level
     invariant every position in window.start..rest.start {
@@ -353,7 +355,7 @@ fn skip_to(window: Span, position: Int) -> Span {
 // The greatest depth in a window, or `so_far` if none is greater.
 pub fn Tree.greatest_depth(self, so_far: Int, window: Span, base: Int) -> Int {
   proved require @answers_for(window, base)
-  claim cost.steps() <= @edge_work(window)
+  claim branches_entered() <= @edge_work(window)
   claim result >= so_far
   claim every position in window.start..window.end { base + @depth(position) <= result }
   claim result == so_far

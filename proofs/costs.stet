@@ -2,12 +2,17 @@
 
 part of tree
 
-// The steps that it takes to follow those of a window's edges that cut through this subtree. That's
-// two for each branch on the way, since a search calls both sides.
+// How many times a call has gone into a branch. Each recursion asks one of these three which way to
+// go, once at each branch, so a new one has to do so too, or be added here.
+pub spec fn branches_entered() -> Int {
+  goes_left.calls.size + Branch.has_on_left.calls.size + Branch.divide.calls.size
+}
+
+// The most branches that lie on the way to those of a window's edges that cut through this subtree.
 pub spec fn Tree.edge_work(self, window: Span) -> Int {
   if window.is_empty() { return 0 }
-  start = if window.start > @summary().first { 2 * @height() } else { 0 }
-  end = if window.end <= @summary().last { 2 * @height() } else { 0 }
+  start = if window.start > @summary().first { @height() } else { 0 }
+  end = if window.end <= @summary().last { @height() } else { 0 }
   start + end
 }
 
@@ -15,6 +20,11 @@ pub spec fn Tree.edge_work(self, window: Span) -> Int {
 pub spec fn Tree.crossings(self, level: Int, from: Int, to: Int) -> Int {
   range_list(from + 1, to)
     .count(position => (@depth(position - 1) > level) != (@depth(position) > level))
+}
+
+// A count follows the window's edges, and a path to each crossing.
+pub spec fn Tree.counting_work(self, level: Int, window: Span) -> Int {
+  @edge_work(window) + @height() * @crossings(level, window.start, window.end)
 }
 
 proof fn no_crossing_keeps_side(tree: Tree, level: Int, from: Int, to: Int, position: Int) {
@@ -64,5 +74,25 @@ proof fn mixed_subtree_crosses(tree: Tree, level: Int, from: Int, to: Int) {
       and tree.crossings(level, from, to) == 0 {
     no_crossing_keeps_side(tree, level, from, to, tree.peak())
     no_crossing_keeps_side(tree, level, from, to, tree.trough())
+  }
+}
+
+proof fn crossings_pay_for_branch(tree: Tree, level: Int, window: Span, before: Span, after: Span) {
+  require tree.is_sound(), tree.summary().lowest <= level < tree.summary().highest
+  require tree.summary().first <= window.start < window.end
+  require tree is :branch(branch) and branch.divide(window) == (before, after)
+
+  claim tree is :branch(sides)
+    and tree.counting_work(level, window)
+      > sides.left.counting_work(level, before)
+        + sides.right.counting_work(level - sides.left.summary().change, after)
+
+  crossings_divide(tree, level, window.start, before.end, window.end)
+  mixed_subtree_crosses(tree, level, window.start, window.end)
+  if tree is :branch(Branch { left, right, .. }) {
+    on_left = left.crossings(level, before.start, before.end)
+    on_right = right.crossings(level - left.summary().change, after.start, after.end)
+    prove left.height() * on_left + right.height() * on_right
+      <= (tree.height() - 1) * tree.crossings(level, window.start, window.end)
   }
 }

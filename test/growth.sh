@@ -1,5 +1,5 @@
 #!/bin/sh
-# Checks how work and memory grow, which the proofs leave out for the calls that visit every span.
+# Checks how all of the work and memory grow, where the proofs only count the tree's branches.
 # Stet counts both, so the figures are the same on any machine.
 set -eu
 
@@ -30,6 +30,13 @@ for call in 'handles()' 'individually_spare(1)' 'withdraw_spares(1)'; do
 
   # A span's length costs nothing.
   compare 1.1 1 "pile(2000, each(1, 1000000000000)).$call.size"
+done
+
+# Each of these is made once for every span, so it mustn't scan or copy the line.
+for call in 'depth_at(span.start)' 'covered_length()' 'covered_length(4, span)' 'profile(span)' \
+  'deepest()' 'next_thin(4, span)' 'thin_stretches(4, span)' 'exposed_by(handle, 3)' \
+  'is_spare(handle, 1)'; do
+  compare 24 16 "line = pile(each(2000, 32000)); for handle, span in line.live { line.$call }"
 done
 
 # A withdrawn span leaves nothing behind.
