@@ -87,7 +87,7 @@ A span whose ends are the wrong way round, or a negative required depth, stops t
 
 ### Only tested
 - That `withdraw_spares` tries the oldest span first, which decides who goes when two are spare only because of each other.
-- That other work, all the work of `withdraw_spares`, and a line's memory in bytes. test/growth.sh checks that work and memory for each span stay about the same with 16 times as many spans, or with far longer ones.
+- That other work, all the work of `withdraw_spares`, and a line's memory in bytes. test/growth.sh checks that work and memory for each span stay about the same with 16 times as many spans, and that adding and sparing far longer ones costs no more.
 - That a path has about log₂ n branches if the ends are spread out.
 - Real time. test/scale.stet fails if a call is far too slow, but the figures under Cost were measured by hand.
 

@@ -8,8 +8,9 @@ pub proof fn nodes_are_only_at_live_ends(line: Line, position: Int) {
 
   claim any span in line.live.values() { span.start == position or span.end == position }
 
-  // The depth changes at a leaf, so some span has just one of the two positions there.
   tree.leaf_changes_depth(line.depths, position)
+
+  // The depth changes at a leaf, so some span has just one of the two positions there.
   prove spans_over(line.live, position) != spans_over(line.live, position - 1)
 }
 
