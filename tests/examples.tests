@@ -55,6 +55,25 @@ test "a copy of a line takes the same handles, and changes by itself" {
   expect trial.depth_at(0) == 0 and line.depth_at(0) == 1
 }
 
+test "a handle from another line doesn't find an unrelated span" {
+  var monday = Line(), tuesday = line_of([Span(500, 600)])
+  foreign = monday.add(Span(0, 10))
+  expect tuesday.withdraw(foreign) fails NotLive {}
+  expect tuesday.is_spare(foreign, 1) fails NotLive {}
+  expect tuesday.exposed_by(foreign, 1) fails NotLive {}
+  expect tuesday.get(foreign) is none and tuesday.covered_length() == 100
+}
+
+test "a handle whose add was rolled back doesn't find the next span" {
+  var line = line_of([Span(0, 10)])
+  saved = copy line
+  undone = line.add(Span(20, 30))
+  line = saved
+  next = line.add(Span(70, 80))
+  expect line.withdraw(undone) fails NotLive {}
+  expect next != undone and line.get(next) == Span(70, 80)
+}
+
 fn run(start: Int, end: Int, depth: Int) -> Run { Run { span: Span(start, end), depth } }
 
 test "a profile fills its window, and has no break where spans touch" {
