@@ -13,6 +13,13 @@ pub fn add_then_withdraw(edit line: Line, span: Span) -> Span {
   line.withdraw(handle)
 }
 
+// A handle never finds a different span from the one that it was made for, on any line at all.
+pub fn add_then_look_elsewhere(edit line: Line, span: Span, elsewhere: Line) -> Span? {
+  claim result is none or result == span
+
+  elsewhere.get(line.add(span))
+}
+
 // Spans that touch cover each position once between them, with no overlap and no gap.
 pub fn add_touching(edit line: Line, early: Span, late: Span) {
   require early.end == late.start
