@@ -1,6 +1,9 @@
 # Notes
 
 ## Open questions
+- **Should every line refuse every other line's handles?** Here two lines whose nth spans have the
+  same ends give equal handles for them, so Monday's first shift can withdraw Tuesday's if the hours
+  match. To refuse that, `Line()` would need an id from its caller, or the Random port.
 - **Does a withdrawal "expose" a position that's already too thin?** Here it does. Otherwise the
   last span over an understaffed stretch would expose nothing, and would look safe to withdraw.
 - **Are "the spans that can be spared" spare one at a time, or all together?** The spec defines one
@@ -12,7 +15,8 @@
 ## Rules that must always hold
 1. The depth at a position is the number of live spans that contain it.
 2. Spans that merely touch don't overlap, and leave no gap between them.
-3. Withdrawing a span exactly undoes adding it, and its handle never withdraws anything again.
+3. Withdrawing a span exactly undoes adding it, and its handle never withdraws anything again. On no
+   line does a handle find a span with other ends than its own.
 4. A span is called spare only if every position in it keeps the required depth without it.
 5. Every report agrees with the depths: no thin position is missed, and none is counted twice.
 6. Time and memory depend on the number of spans, and not on their lengths: the tree has nodes only

@@ -43,20 +43,21 @@ demo/main.stet is a longer program, which plans a help desk's shifts.
 | `withdraw_spares(required)` | Withdraws each span, oldest first, that's still spare in its turn, and returns their handles. |
 
 - **To drop several spans, use `withdraw_spares`,** since two may be spare only because of each other. It leaves none that's spare, but not always the fewest possible. To see what it would do, call it on a copy of the line.
-- `withdraw`, `exposed_by` and `is_spare` fail with `NotLive` if the span has been withdrawn.
-- Use a handle only with the line that made it, or a later copy. On another line it may find an unrelated span.
+- `withdraw`, `exposed_by` and `is_spare` fail with `NotLive` if the handle's span isn't on the line, as when it has been withdrawn.
+- A handle is for the line that made it, and later copies. It holds its span's ends, and how many spans that line had been given before. So another line refuses it, unless that line was given the same span in the same turn. Then the two handles are equal, even as a Map's keys.
 
 ## Cost
 The depths are kept in a trie with one branch for each position where the depth changes, so a span's length costs nothing. A path has about log₂ n branches if the ends are spread out, and never more than 64.
 
 `add`, `withdraw`, `depth_at`, `deepest`, `next_thin`, `is_spare` and `covered_length(1)` each follow a few paths. At a greater depth, `covered_length` follows up to one for each place where the profile crosses that depth, and at worst reads the window's whole trie. Listing stretches or runs takes up to a few paths for each, and the last two calls visit every span.
 
-With a million spans at random places, `add`, `withdraw` and `deepest` took 3 to 4 µs, and the whole profile 0.2 s. With the spans in order, those three took 0.3 µs. The program that times them, test/scale.stet, peaked at about 340 MB.
+With a million spans at random places, `add`, `withdraw` and `deepest` took 3 to 4 µs, and the whole profile 0.2 s. With the spans in order, those three took 0.3 µs. The program that times them, test/scale.stet, peaked at about 360 MB.
 
 ## What's proved
 For any spans, windows and order of calls:
 - The depth at a position is the number of live spans that contain it. Spans that touch have no overlap and no gap.
 - Withdrawing a span removes it and no other, and leaves the depths as if it had never been added. Its handle never finds a span again.
+- On any line at all, a handle finds either nothing or a span with the ends that it was made for.
 - A span is called spare exactly when all its positions would have the required depth once it was withdrawn.
 - `withdraw_spares` makes no position too thin, takes nothing from one that already was, and leaves no spare span. The handles that it returns are those of the spans that it withdrew.
 - Covered lengths, profiles, the deepest run, and thin and exposed stretches are just what the table says, given those depths.

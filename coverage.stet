@@ -24,9 +24,9 @@ pub const whole_line: Span = spans.whole_line
 // A number of spans over a position.
 pub type Depth = Int where it >= 0
 
-// Refers to a span that was added. Nothing ties it to one Line, so use it only with the one that
-// it came from, or a later copy of that.
-pub type Handle { serial: Int }
+// Refers to a span that was added to a Line, there and in later copies of it. Every line counts its
+// serials from 0, so a handle holds its span too, or it could find an unrelated one elsewhere.
+pub type Handle { serial: Int, span: Span }
 
 Handle is Equal
 
@@ -37,10 +37,12 @@ NotLive is Shown {
   fn text(self) -> Text { "that span isn't on the line" }
 }
 
-pub type Line { live: Map<Handle, Span>, depths: Tree, next_serial: Int }
+type SpansBySerial = Map<Int, Span>
+
+pub type Line { live: SpansBySerial, depths: Tree, next_serial: Int }
   claim @depths.is_whole()
   claim every position: Int { @depths.depth(position) == spans_over(@live, position) }
-  claim every handle, _ in @live { handle.serial < @next_serial }
+  claim every serial, _ in @live { serial < @next_serial }
   // A withdrawn handle never refers to a span again.
   claim every method {
     every handle: Handle {
@@ -49,27 +51,32 @@ pub type Line { live: Map<Handle, Span>, depths: Tree, next_serial: Int }
   }
 
 spec fn Line.has_withdrawn(self, handle: Handle) -> Bool {
-  handle.serial < @next_serial and not @live.has(handle)
+  handle.serial < @next_serial and not is_live(@live, handle)
+}
+
+spec fn is_live(live: SpansBySerial, handle: Handle) -> Bool {
+  live.get(handle.serial) == handle.span
 }
 
 // What depth means. The claims below are all in terms of this.
-spec fn spans_over(live: Map<Handle, Span>, position: Int) -> Int {
+spec fn spans_over(live: SpansBySerial, position: Int) -> Int {
   live.values().count(span => span.start <= position < span.end)
 }
 
 // Whether a span is live, and the others give each of its positions the required depth.
-spec fn can_spare(live: Map<Handle, Span>, handle: Handle, required: Int) -> Bool {
-  live.get(handle) is some(span)
+spec fn can_spare(live: SpansBySerial, handle: Handle, required: Int) -> Bool {
+  span = handle.span
+  is_live(live, handle)
     and every position in span.start..span.end { spans_over(live, position) - 1 >= required }
 }
 
 // Whether these spans were live and have gone, and the rest are as they were.
-spec fn has_lost_only(now: Map<Handle, Span>, was: Map<Handle, Span>, gone: [Handle]) -> Bool {
+spec fn has_lost_only(now: SpansBySerial, was: SpansBySerial, gone: [Handle]) -> Bool {
   every handle: Handle {
     if gone.has(handle) {
-      was.has(handle) and not now.has(handle)
+      is_live(was, handle) and not is_live(now, handle)
     } else {
-      now.get(handle) == was.get(handle)
+      is_live(now, handle) == is_live(was, handle)
     }
   }
 }
@@ -96,12 +103,12 @@ pub fn Line.add(edit self, span: Span) -> Handle {
   claim branches_entered() <= 2 * (old self).height() + 1
   claim (old self).get(result) is none and @get(result) == span
   claim every other: Handle { other == result or @get(other) == (old self).get(other) }
-  claim every earlier, _ in old @live { earlier.serial < result.serial }
+  claim every earlier, _ in old @live { earlier < result.serial }
 
   proof tree.depths_bound_summary(@depths, @live.size)
-  handle = Handle { serial: @next_serial }
+  handle = Handle { serial: @next_serial, span }
   @next_serial += 1
-  @live[handle] = span
+  @live[handle.serial] = span
   @depths.deepen(span, 1)
   handle
 }
@@ -120,7 +127,8 @@ pub fn Line.withdraw(edit self, handle: Handle) -> Span fails NotLive {
   claim every other: Handle { other == handle or @get(other) == (old self).get(other) }
 
   proof tree.depths_bound_summary(@depths, @live.size)
-  span = @live.swap_remove(handle) else fail NotLive {}
+  span = @get(handle) else fail NotLive {}
+  @live.swap_remove(handle.serial)
   @depths.deepen(span, -1)
   span
 }
@@ -128,8 +136,13 @@ pub fn Line.withdraw(edit self, handle: Handle) -> Span fails NotLive {
 // The number of live spans.
 pub fn Line.span_count(self) -> Size { @live.size }
 
-// Returns none if the span has been withdrawn.
-pub fn Line.get(self, handle: Handle) -> Span? { @live.get(handle) }
+// Returns none if the span isn't on the line.
+pub fn Line.get(self, handle: Handle) -> Span? {
+  claim never panics
+  claim if is_live(@live, handle) { result == handle.span } else { result is none }
+
+  if @live.get(handle.serial) == handle.span { handle.span } else { none }
+}
 
 // The handles of the live spans, oldest first.
 pub fn Line.handles(self) -> List<Handle> {
@@ -137,7 +150,7 @@ pub fn Line.handles(self) -> List<Handle> {
   claim every handle: Handle { result.has(handle) == (@get(handle) is not none) }
   claim are_oldest_first(result) and result.size == @span_count()
 
-  var handles = @live.keys()
+  var handles = @live.map((serial, span) => Handle { serial, span })
   handles.sort_by_int(handle => handle.serial)
   handles
 }
@@ -281,7 +294,7 @@ pub fn Line.individually_spare(self, required: Depth) -> List<Handle> {
       spare.has(other) == (handles[..index].has(other) and can_spare(@live, other, required))
     }
 
-    if @depths.is_all_above(required, @live[handle]) { spare.push(handle) }
+    if @depths.is_all_above(required, handle.span) { spare.push(handle) }
   }
 
   spare
@@ -306,7 +319,7 @@ pub fn Line.withdraw_spares(edit self, required: Depth) -> List<Handle> {
   for index, handle in handles {
     invariant has_lost_only(@live, old @live, withdrawn)
     invariant are_oldest_first(withdrawn)
-    invariant every later in handles[index..] { @live.has(later) }
+    invariant every later in handles[index..] { is_live(@live, later) }
     invariant every gone in withdrawn {
       index == handles.size or gone.serial < handles[index].serial
     }
@@ -316,7 +329,7 @@ pub fn Line.withdraw_spares(edit self, required: Depth) -> List<Handle> {
       spans_over(@live, position) >= min(required, spans_over(old @live, position))
     }
 
-    if @depths.is_all_above(required, @live[handle]) {
+    if @depths.is_all_above(required, handle.span) {
       _ = @withdraw(handle) catch _ { never }
       withdrawn.push(handle)
     }

@@ -34,9 +34,9 @@ done
 
 # Each of these is made once for every span, so it mustn't scan or copy the line.
 for call in 'depth_at(span.start)' 'covered_length()' 'covered_length(4, span)' 'profile(span)' \
-  'deepest()' 'next_thin(4, span)' 'thin_stretches(4, span)' 'exposed_by(handle, 3)' \
-  'is_spare(handle, 1)'; do
-  compare 24 16 "line = pile(each(2000, 32000)); for handle, span in line.live { line.$call }"
+  'deepest()' 'next_thin(4, span)' 'thin_stretches(4, span)' \
+  'exposed_by(Handle { serial, span }, 3)' 'is_spare(Handle { serial, span }, 1)'; do
+  compare 24 16 "line = pile(each(2000, 32000)); for serial, span in line.live { line.$call }"
 done
 
 # A withdrawn span leaves nothing behind.
