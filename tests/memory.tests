@@ -1,6 +1,6 @@
 // How much memory a line holds, as the runtime counts it.
 
-import coverage { Line, Span }
+import coverage { Handle, Line, Span }
 import runtime
 import tasks
 
@@ -32,4 +32,32 @@ test "a line that's emptied gives its memory back" {
 
   expect bytes_held(() => pile(5000)) > 100_000
   expect emptied <= 1024
+}
+
+type Count = Int where 0 <= it <= 1000
+type Wave = add(Count) | keep_oldest(u8) | keep_newest(u8) | withdraw_spares(u8) | use_a_copy
+
+fn Wave.apply(self, edit line: Line) {
+  handles = line.handles()
+  match self {
+    :add(count) => for i in 0..count { _ = line.add(Span(i, i + count)) }
+    :keep_oldest(kept) => withdraw_each(edit line, handles.last_items(max(handles.size - kept, 0)))
+    :keep_newest(kept) => withdraw_each(edit line, handles.first_items(max(handles.size - kept, 0)))
+    :withdraw_spares(required) => _ = line.withdraw_spares(required)
+    :use_a_copy => line = copy line
+  }
+}
+
+fn withdraw_each(edit line: Line, handles: [Handle]) {
+  for handle in handles { expect line.withdraw(handle) succeeds }
+}
+
+fn line_after(waves: [Wave]) -> Line {
+  var line = Line()
+  for wave in waves { wave.apply(edit line) }
+  line
+}
+
+test "a line's memory goes by its live spans, whatever it held before" (waves: List<Wave>) {
+  expect bytes_held(() => line_after(waves)) <= 1024 + 600 * line_after(waves).span_count()
 }
