@@ -19,8 +19,9 @@
    line does a handle find a span with other ends than its own.
 4. A span is called spare only if every position in it keeps the required depth without it.
 5. Every report agrees with the depths: no thin position is missed, and none is counted twice.
-6. Time and memory depend on the number of spans, and not on their lengths: the tree has nodes only
-   where the ends of live spans fall, apart from one leaf at the start of the line.
+6. Time and memory depend on the number of live spans, and not on their lengths or on those that
+   have gone: the tree has nodes only where the ends of live spans fall, apart from one leaf at the
+   start of the line.
 7. Every valid call ends without a panic. A reversed span or a negative required depth is stopped,
    and never answered.
 

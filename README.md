@@ -51,6 +51,8 @@ The depths are kept in a trie with one branch for each position where the depth 
 
 `add`, `withdraw`, `depth_at`, `deepest`, `next_thin`, `is_spare` and `covered_length(1)` each follow a few paths. At a greater depth, `covered_length` follows up to one for each place where the profile crosses that depth, and at worst reads the window's whole trie. Listing stretches or runs takes up to a few paths for each, and the last two calls visit every span.
 
+A line gives memory back as its spans are withdrawn. Now and then an `add` or a `withdraw` resizes the table of spans, which visits them all, but adds only a constant to the average call.
+
 With a million spans at random places, `add`, `withdraw` and `deepest` took 3 to 4 µs, and the whole profile 0.2 s. With the spans in order, those three took 0.3 µs. The program that times them, test/scale.stet, peaked at about 360 MB.
 
 ## What's proved
@@ -88,7 +90,7 @@ A span whose ends are the wrong way round, or a negative required depth, stops t
 
 ### Only tested
 - That `withdraw_spares` tries the oldest span first, which decides who goes when two are spare only because of each other.
-- That other work, all the work of `withdraw_spares`, and a line's memory in bytes. test/growth.sh checks that work and memory for each span stay about the same with 16 times as many spans, and that adding and sparing far longer ones costs no more.
+- That other work, all the work of `withdraw_spares`, and a line's memory in bytes. test/growth.sh checks that work and memory for each span stay about the same with 16 times as many spans, and that adding and sparing far longer ones costs no more. tests/memory.tests checks that a line holds at most 1 KB, and 600 bytes for each live span, however many it had before.
 - That a path has about log₂ n branches if the ends are spread out.
 - Real time. test/scale.stet fails if a call is far too slow, but the figures under Cost were measured by hand.
 

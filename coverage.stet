@@ -39,7 +39,12 @@ NotLive is Shown {
 
 type SpansBySerial = Map<Int, Span>
 
-pub type Line { live: SpansBySerial, depths: Tree, next_serial: Int }
+pub type Line {
+  live: SpansBySerial,
+  peak_size: Size,  // The most spans that `live` has held since it last gave up its spare room.
+  depths: Tree,
+  next_serial: Int,
+}
   claim @depths.is_whole()
   claim every position: Int { @depths.depth(position) == spans_over(@live, position) }
   claim every serial, _ in @live { serial < @next_serial }
@@ -93,7 +98,7 @@ pub fn Line.new() -> Line {
   claim never panics
   claim result.span_count() == 0
 
-  Line { live: Map(), depths: Tree.new(), next_serial: 0 }
+  Line { live: Map(), peak_size: 0, depths: Tree.new(), next_serial: 0 }
 }
 
 // Adds a span, and returns a handle that this line has never returned before.
@@ -109,6 +114,7 @@ pub fn Line.add(edit self, span: Span) -> Handle {
   handle = Handle { serial: @next_serial, span }
   @next_serial += 1
   @live[handle.serial] = span
+  @peak_size = max(@peak_size, @live.size)
   @depths.deepen(span, 1)
   handle
 }
@@ -130,6 +136,13 @@ pub fn Line.withdraw(edit self, handle: Handle) -> Span fails NotLive {
   span = @get(handle) else fail NotLive {}
   @live.swap_remove(handle.serial)
   @depths.deepen(span, -1)
+
+  // A Map never shrinks by itself. Shrinking visits every span, so it waits until most have gone.
+  if @live.size < @peak_size / 4 {
+    @live.shrink_to_fit()
+    @peak_size = @live.size
+  }
+
   span
 }
 

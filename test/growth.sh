@@ -41,3 +41,6 @@ done
 
 # A withdrawn span leaves nothing behind.
 compare 16.5 1 'var line = Line(); for i in 0..each(2000, 32000) { line.withdraw(line.add(Span(i, i + 9))) }'
+
+# Emptying a line shrinks its table only now and then.
+compare 24 16 'pile(each(2000, 32000)).withdraw_spares(0).size'

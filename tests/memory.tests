@@ -17,6 +17,8 @@ fn bytes_held(make: concurrent fn() -> Line) -> Int {
   }).0
 }
 
+fn most_bytes_for(span_count: Int) -> Int { 1024 + 600 * span_count }
+
 fn pile(count: Int) -> Line {
   var line = Line()
   for i in 0..count { _ = line.add(Span(4 * i, 4 * i + 13)) }
@@ -31,7 +33,7 @@ test "a line that's emptied gives its memory back" {
   })
 
   expect bytes_held(() => pile(5000)) > 100_000
-  expect emptied <= 1024
+  expect emptied <= most_bytes_for(0)
 }
 
 type Count = Int where 0 <= it <= 1000
@@ -59,5 +61,18 @@ fn line_after(waves: [Wave]) -> Line {
 }
 
 test "a line's memory goes by its live spans, whatever it held before" (waves: List<Wave>) {
-  expect bytes_held(() => line_after(waves)) <= 1024 + 600 * line_after(waves).span_count()
+  expect bytes_held(() => line_after(waves)) <= most_bytes_for(line_after(waves).span_count())
+}
+
+test "a line whose table has just grown stays within its limit all the way down" {
+  count = each(17, 65, 257, 513)
+  for kept in 0..=count {
+    held = bytes_held(() => {
+      var line = pile(count)
+      withdraw_each(edit line, line.handles()[kept..])
+      line
+    })
+
+    expect held <= most_bytes_for(kept)
+  }
 }
