@@ -48,6 +48,7 @@ pub type Line {
   claim @depths.is_whole()
   claim every position: Int { @depths.depth(position) == spans_over(@live, position) }
   claim every serial, _ in @live { serial < @next_serial }
+  claim every method except [add] { @next_serial == old @next_serial }
   // A withdrawn handle never refers to a span again.
   claim every method {
     every handle: Handle {
@@ -96,15 +97,15 @@ spec fn Line.height(self) -> Int { @depths.height() }
 
 pub fn Line.new() -> Line {
   claim never panics
-  claim result.span_count() == 0
+  claim result.span_count() == 0 and result.next_serial == 0
 
   Line { live: Map(), peak_size: 0, depths: Tree.new(), next_serial: 0 }
 }
 
 // Adds a span, and returns a handle that this line has never returned before.
 pub fn Line.add(edit self, span: Span) -> Handle {
-  // Only the count of serials can overflow, which takes 2^63 calls.
-  claim never panics except [Line.add, "deep recursion"]
+  claim never panics except [count_up, "deep recursion"]
+  claim result.serial == old @next_serial and @next_serial == result.serial + 1
   claim branches_entered() <= 2 * (old self).height() + 1
   claim (old self).get(result) is none and @get(result) == span
   claim every other: Handle { other == result or @get(other) == (old self).get(other) }
@@ -112,12 +113,15 @@ pub fn Line.add(edit self, span: Span) -> Handle {
 
   proof tree.depths_bound_summary(@depths, @live.size)
   handle = Handle { serial: @next_serial, span }
-  @next_serial += 1
+  count_up(edit @next_serial)
   @live[handle.serial] = span
   @peak_size = max(@peak_size, @live.size)
   @depths.deepen(span, 1)
   handle
 }
+
+// This overflows after 2^63 adds. It's a function so that `add` can allow that panic and no other.
+fn count_up(edit serial: Int) { serial += 1 }
 
 // Takes a span off the line, and returns it.
 pub fn Line.withdraw(edit self, handle: Handle) -> Span fails NotLive {
