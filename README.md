@@ -57,6 +57,7 @@ With a million spans at random places, `add`, `withdraw` and `deepest` took 3 to
 
 ## What's proved
 For any spans, windows and order of calls:
+- A Span has the ends that it was given, `Span.checked` refuses just those that are the wrong way round, and `whole_line` takes in every span.
 - The depth at a position is the number of live spans that contain it. Spans that touch have no overlap and no gap.
 - Withdrawing a span removes it and no other, and leaves the depths as if it had never been added. Its handle never finds a span again.
 - On any line at all, a handle finds either nothing or a span with the ends that it was made for.

@@ -7,6 +7,10 @@ pub data Span { start: Int, end: Int } where start <= end
 // Every position that a span can contain.
 pub const whole_line = Span { start: Int.min_value(), end: Int.max_value() }
 
+claim every span: Span {
+  whole_line.start <= span.start and span.end <= whole_line.end
+}
+
 // Neighboring positions that all have the same depth.
 pub data Run { span: Span, depth: Int }
 
@@ -17,21 +21,40 @@ Span is Shown {
 // Panics if the ends are the wrong way round. For numbers from outside, use `Span.checked`.
 pub fn Span.new(start: Int, end: Int) -> Span {
   require start <= end
+  claim never panics
+  claim result.start == start and result.end == end
 
   Span { start, end }
 }
 
 // Returns none if the ends are the wrong way round.
 pub fn Span.checked(start: Int, end: Int) -> Span? {
+  claim never panics
+  claim (result is none) == (start > end)
+  claim if result is some(span) { span.start == start and span.end == end }
+
   if start <= end { Span { start, end } } else { none }
 }
 
-pub fn Span.is_empty(self) -> Bool { @start == @end }
+pub fn Span.is_empty(self) -> Bool {
+  claim never panics
 
-pub fn Span.contains(self, position: Int) -> Bool { @start <= position < @end }
+  @start == @end
+}
+
+pub fn Span.contains(self, position: Int) -> Bool {
+  claim never panics
+
+  @start <= position < @end
+}
 
 // The number of positions. It's a u64, since the longest spans have more than an Int can count.
-pub fn Span.length(self) -> u64 { u64(i128(@end) - i128(@start)) }
+pub fn Span.length(self) -> u64 {
+  claim never panics
+  claim result == @end - @start
+
+  u64(i128(@end) - i128(@start))
+}
 
 pub spec fn any_contains(spans: [Span], position: Int) -> Bool {
   any span in spans { span.start <= position < span.end }
