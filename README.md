@@ -81,6 +81,7 @@ For any spans, windows and order of calls:
 | `profile` | 2h, and 1 for each run |
 | `thin_stretches`, and `exposed_by` of a live span | 6h, and 6h for each stretch |
 | `individually_spare` | 3h for each live span |
+| `withdraw_spares` | 321 for each live span, which is 5h + 1 at the greatest h |
 
 ### Where the proofs stop
 - They assume that memory and the stack don't run out, and that a line is given fewer than 2⁶³ spans in its life. `stet add` reports 7 unproved guards for this: one is on that count, and six are on the stack, in recursions that go no deeper than the trie.
@@ -91,7 +92,7 @@ A span whose ends are the wrong way round, or a negative required depth, stops t
 
 ### Only tested
 - That `withdraw_spares` tries the oldest span first, which decides who goes when two are spare only because of each other.
-- That other work, all the work of `withdraw_spares`, and a line's memory in bytes. test/growth.sh checks that work and memory for each span stay about the same with 16 times as many spans, and that adding and sparing far longer ones costs no more. tests/memory.tests checks that a line holds at most 1 KB, and 600 bytes for each live span, however many it had before.
+- That other work, and a line's memory in bytes. test/growth.sh checks that work and memory for each span stay about the same with 16 times as many spans, and that adding and sparing far longer ones costs no more. tests/memory.tests checks that a line holds at most 1 KB, and 600 bytes for each live span, however many it had before.
 - That a path has about log₂ n branches if the ends are spread out.
 - Real time. test/scale.stet fails if a call is far too slow, but the figures under Cost were measured by hand.
 

@@ -322,6 +322,9 @@ pub fn Line.individually_spare(self, required: Depth) -> List<Handle> {
 pub fn Line.withdraw_spares(edit self, required: Depth) -> List<Handle> {
   claim never panics except ["deep recursion"]
 
+  // A withdrawal can make the tree higher, by parting ends that touched, so this allows for 64.
+  claim branches_entered() <= (5 * 64 + 1) * (old self).span_count()
+
   // No position becomes too thin, and one that already was loses nothing.
   claim every position: Int {
     spans_over(@live, position) >= min(required, spans_over(old @live, position))
@@ -334,6 +337,7 @@ pub fn Line.withdraw_spares(edit self, required: Depth) -> List<Handle> {
   handles = @handles()
   var withdrawn = List<Handle>()
   for index, handle in handles {
+    invariant branches_entered() <= (5 * 64 + 1) * index
     invariant has_lost_only(@live, old @live, withdrawn)
     invariant are_oldest_first(withdrawn)
     invariant every later in handles[index..] { is_live(@live, later) }
@@ -346,6 +350,7 @@ pub fn Line.withdraw_spares(edit self, required: Depth) -> List<Handle> {
       spans_over(@live, position) >= min(required, spans_over(old @live, position))
     }
 
+    proof no_path_has_more_than_64_branches(self)
     if @depths.is_all_above(required, handle.span) {
       _ = @withdraw(handle) catch _ { never }
       withdrawn.push(handle)
