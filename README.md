@@ -62,7 +62,7 @@ For any spans, windows and order of calls:
 - Withdrawing a span removes it and no other, and leaves the depths as if it had never been added. Its handle never finds a span again.
 - On any line at all, a handle finds either nothing or a span with the ends that it was made for.
 - A span is called spare exactly when all its positions would have the required depth once it was withdrawn.
-- `withdraw_spares` makes no position too thin, takes nothing from one that already was, and leaves no spare span. The handles that it returns are those of the spans that it withdrew.
+- `withdraw_spares` makes no position too thin, takes nothing from one that already was, and leaves no spare span. The handles that it returns are those of the spans that it withdrew. Older spans go first: each span that stays would be needed even if the newer ones that went were put back.
 - Covered lengths, profiles, the deepest run, and thin and exposed stretches are just what the table says, given those depths.
 - Every list of handles is oldest first, with none repeated.
 - Apart from one leaf at the start of the line, the trie has leaves only where the ends of live spans fall. It has at most two branches for each live span, and at most 64 on a path.
@@ -91,7 +91,6 @@ For any spans, windows and order of calls:
 A span whose ends are the wrong way round, or a negative required depth, stops the caller with a panic. Tests try both, and the second on every call that takes a depth.
 
 ### Only tested
-- That `withdraw_spares` tries the oldest span first, which decides who goes when two are spare only because of each other.
 - That other work, and a line's memory in bytes. test/growth.sh checks that work and memory for each span stay about the same with 16 times as many spans, and that adding and sparing far longer ones costs no more. tests/memory.tests checks that a line holds at most 1 KB, and 600 bytes for each live span, however many it had before.
 - That a path has about log₂ n branches if the ends are spread out.
 - Real time. test/scale.stet fails if a call is far too slow, but the figures under Cost were measured by hand.

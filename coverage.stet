@@ -76,6 +76,24 @@ spec fn can_spare(live: SpansBySerial, handle: Handle, required: Int) -> Bool {
     and every position in span.start..span.end { spans_over(live, position) - 1 >= required }
 }
 
+// Whether a span would be needed somewhere, even if those in `gone` that are newer were put back.
+spec fn is_needed_despite_newer(
+  live: SpansBySerial,
+  kept: Handle,
+  required: Int,
+  gone: [Handle],
+) -> Bool {
+  any position in kept.span.start..kept.span.end {
+    spans_over(live, position) - 1 + newer_over(gone, kept, position) < required
+  }
+}
+
+spec fn newer_over(handles: [Handle], than: Handle, position: Int) -> Int {
+  handles.count(
+    handle => handle.serial > than.serial and handle.span.start <= position < handle.span.end
+  )
+}
+
 // Whether these spans were live and have gone, and the rest are as they were.
 spec fn has_lost_only(now: SpansBySerial, was: SpansBySerial, gone: [Handle]) -> Bool {
   every handle: Handle {
@@ -334,6 +352,11 @@ pub fn Line.withdraw_spares(edit self, required: Depth) -> List<Handle> {
   claim has_lost_only(@live, old @live, result)
   claim are_oldest_first(result)
 
+  // A span never stays just because newer ones went.
+  claim every kept: Handle {
+    if is_live(@live, kept) { is_needed_despite_newer(@live, kept, required, result) }
+  }
+
   handles = @handles()
   var withdrawn = List<Handle>()
   for index, handle in handles {
@@ -346,6 +369,10 @@ pub fn Line.withdraw_spares(edit self, required: Depth) -> List<Handle> {
     }
 
     invariant every earlier in handles[..index] { not can_spare(@live, earlier, required) }
+    invariant every kept in handles[..index] {
+      if is_live(@live, kept) { is_needed_despite_newer(@live, kept, required, withdrawn) }
+    }
+
     invariant every position: Int {
       spans_over(@live, position) >= min(required, spans_over(old @live, position))
     }
