@@ -66,7 +66,7 @@ For any spans, windows and order of calls:
 - Covered lengths, profiles, the deepest run, and thin and exposed stretches are just what the table says, given those depths.
 - Every list of handles is oldest first, with none repeated.
 - Apart from one leaf at the start of the line, the trie has leaves only where the ends of live spans fall. It has at most two branches for each live span, and at most 64 on a path.
-- Every call ends, and no valid one panics or overflows, within the limits below.
+- Every call ends, and no valid one in the table of calls panics or overflows, within the limits below.
 - A call goes into at most this many of the trie's branches, where *h* is the number on its longest path.
 
 | Call | Branches |
@@ -91,6 +91,8 @@ For any spans, windows and order of calls:
 A span whose ends are the wrong way round, or a negative required depth, stops the caller with a panic. Tests try both, and the second on every call that takes a depth.
 
 ### Only tested
+- The default arguments, and printing a Span or a `NotLive`.
+- That the stack is enough for a trie of the greatest height.
 - That other work, and a line's memory in bytes. test/growth.sh checks that work and memory for each span stay about the same with 16 times as many spans, and that adding and sparing far longer ones costs no more. tests/memory.tests checks that a line holds at most 1 KB, and 600 bytes for each live span, however many it had before.
 - That a path has about log₂ n branches if the ends are spread out.
 - Real time. test/scale.stet fails if a call is far too slow, but the figures under Cost were measured by hand.

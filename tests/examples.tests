@@ -74,6 +74,11 @@ test "a handle whose add was rolled back doesn't find the next span" {
   expect next != undone and line.get(next) == Span(70, 80)
 }
 
+test "lines that are given the same span in the same turn share its handle" {
+  var monday = Line(), tuesday = Line()
+  expect monday.add(Span(8, 16)) == tuesday.add(Span(8, 16))
+}
+
 fn run(start: Int, end: Int, depth: Int) -> Run { Run { span: Span(start, end), depth } }
 
 test "a profile fills its window, and has no break where spans touch" {
@@ -153,4 +158,14 @@ test "twins are each spare, but only the older is withdrawn" {
   expect line.handles() == [newer] and line.covered_length() == 10
   expect line.is_spare(older, 1) fails NotLive {}
   expect line.exposed_by(older, 1) fails NotLive {}
+}
+
+test "every search reaches the bottom of the highest possible tree" {
+  var line = line_of(List.filled_by(63, bit => Span(0, 1 << bit)))
+  bottom = Span(0, 1)
+  expect line.depth_at(0) == 63 and line.covered_length(63) == 1
+  expect line.profile(Span(0, 2)) == [run(0, 1, 63), run(1, 2, 62)]
+  expect line.deepest(bottom) == run(0, 1, 63)
+  expect line.next_thin(63, Span(0, 9)) == Span(1, 9)
+  expect line.withdraw(line.handles()[0]) == bottom and line.depth_at(0) == 62
 }
