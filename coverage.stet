@@ -41,7 +41,8 @@ type SpansBySerial = Map<Int, Span>
 
 pub type Line {
   live: SpansBySerial,
-  peak_size: Size,  // The most spans that `live` has held since it last gave up its spare room.
+  pinned: Set<Int>,  // The serials of the live spans that are pinned.
+  peak_size: Size,   // The most spans that `live` has held since it last gave up its spare room.
   depths: Tree,
   next_serial: Int,
 }
@@ -117,7 +118,7 @@ pub fn Line.new() -> Line {
   claim never panics
   claim result.span_count() == 0 and result.next_serial == 0
 
-  Line { live: Map(), peak_size: 0, depths: Tree.new(), next_serial: 0 }
+  Line { live: Map(), pinned: Set(), peak_size: 0, depths: Tree.new(), next_serial: 0 }
 }
 
 // Adds a span, and returns a handle that this line has never returned before.
@@ -141,7 +142,7 @@ pub fn Line.add(edit self, span: Span) -> Handle {
 // This overflows after 2^63 adds. It's a function so that `add` can allow that panic and no other.
 fn count_up(edit serial: Int) { serial += 1 }
 
-// Takes a span off the line, and returns it.
+// Takes a span off the line, even if it's pinned, and returns it.
 pub fn Line.withdraw(edit self, handle: Handle) -> Span fails NotLive {
   claim never panics except ["deep recursion"]
   claim branches_entered() <= 2 * (old self).height() + 1
@@ -157,15 +158,34 @@ pub fn Line.withdraw(edit self, handle: Handle) -> Span fails NotLive {
   proof tree.depths_bound_summary(@depths, @live.size)
   span = @get(handle) else fail NotLive {}
   @live.swap_remove(handle.serial)
+  @pinned.swap_remove(handle.serial)
   @depths.deepen(span, -1)
 
   // A Map never shrinks by itself. Shrinking visits every span, so it waits until most have gone.
   if @live.size < @peak_size / 4 {
     @live.shrink_to_fit()
+    @pinned.shrink_to_fit()
     @peak_size = @live.size
   }
 
   span
+}
+
+// Keeps a span on the line until it's unpinned, or withdrawn by its own handle.
+pub fn Line.pin(edit self, handle: Handle) fails NotLive {
+  if @get(handle) is none { fail NotLive {} }
+  @pinned.add(handle.serial)
+}
+
+// Takes away a span's pin, if it has one.
+pub fn Line.unpin(edit self, handle: Handle) fails NotLive {
+  if @get(handle) is none { fail NotLive {} }
+  @pinned.swap_remove(handle.serial)
+}
+
+pub fn Line.is_pinned(self, handle: Handle) -> Bool fails NotLive {
+  if @get(handle) is none { fail NotLive {} }
+  @pinned.has(handle.serial)
 }
 
 // The number of live spans.
@@ -335,8 +355,9 @@ pub fn Line.individually_spare(self, required: Depth) -> List<Handle> {
   spare
 }
 
-// Goes through the spans, oldest first, and withdraws each that's spare when its turn comes.
-// Returns their handles. No span that's left is spare, though another order might leave fewer.
+// Goes through the unpinned spans, oldest first, and withdraws each that's spare when its turn
+// comes. Returns their handles. Any spare span that's left is pinned, though another order might
+// leave fewer.
 pub fn Line.withdraw_spares(edit self, required: Depth) -> List<Handle> {
   claim never panics except ["deep recursion"]
 
@@ -378,7 +399,7 @@ pub fn Line.withdraw_spares(edit self, required: Depth) -> List<Handle> {
     }
 
     proof no_path_has_more_than_64_branches(self)
-    if @depths.is_all_above(required, handle.span) {
+    if not @pinned.has(handle.serial) and @depths.is_all_above(required, handle.span) {
       _ = @withdraw(handle) catch _ { never }
       withdrawn.push(handle)
     }

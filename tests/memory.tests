@@ -17,7 +17,10 @@ fn bytes_held(make: concurrent fn() -> Line) -> Int {
   }).0
 }
 
-fn most_bytes_for(span_count: Int) -> Int { 1024 + 600 * span_count }
+// Pins have a table of their own, which shrinks when that of the spans does.
+fn most_bytes_for(span_count: Int, has_had_pins: Bool = false) -> Int {
+  1024 + span_count * if has_had_pins { 950 } else { 600 }
+}
 
 fn pile(count: Int) -> Line {
   var line = Line()
@@ -37,7 +40,14 @@ test "a line that's emptied gives its memory back" {
 }
 
 type Count = Int where 0 <= it <= 1000
-type Wave = add(Count) | keep_oldest(u8) | keep_newest(u8) | withdraw_spares(u8) | use_a_copy
+
+type Wave =
+  | add(Count)
+  | keep_oldest(u8)
+  | keep_newest(u8)
+  | withdraw_spares(u8)
+  | use_a_copy
+  | pin_all
 
 fn Wave.apply(self, edit line: Line) {
   handles = line.handles()
@@ -47,11 +57,16 @@ fn Wave.apply(self, edit line: Line) {
     :keep_newest(kept) => withdraw_each(edit line, handles.first_items(max(handles.size - kept, 0)))
     :withdraw_spares(required) => _ = line.withdraw_spares(required)
     :use_a_copy => line = copy line
+    :pin_all => pin_all(edit line)
   }
 }
 
 fn withdraw_each(edit line: Line, handles: [Handle]) {
   for handle in handles { expect line.withdraw(handle) succeeds }
+}
+
+fn pin_all(edit line: Line) {
+  for handle in line.handles() { expect line.pin(handle) succeeds }
 }
 
 fn line_after(waves: [Wave]) -> Line {
@@ -61,18 +76,20 @@ fn line_after(waves: [Wave]) -> Line {
 }
 
 test "a line's memory goes by its live spans, whatever it held before" (waves: List<Wave>) {
-  expect bytes_held(() => line_after(waves)) <= most_bytes_for(line_after(waves).span_count())
+  expect bytes_held(() => line_after(waves))
+    <= most_bytes_for(line_after(waves).span_count(), waves.has(:pin_all))
 }
 
 test "a line whose table has just grown stays within its limit all the way down" {
-  count = each(17, 65, 257, 513)
+  (count, is_pinned) = (each(17, 65, 257, 513), each(false, true))
   for kept in 0..=count {
     held = bytes_held(() => {
       var line = pile(count)
+      if is_pinned { pin_all(edit line) }
       withdraw_each(edit line, line.handles()[kept..])
       line
     })
 
-    expect held <= most_bytes_for(kept)
+    expect held <= most_bytes_for(kept, is_pinned)
   }
 }

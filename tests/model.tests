@@ -30,16 +30,18 @@ fn Spacing.marks(self) -> List<Int> {
   }
 }
 
-type Model { marks: List<Int>, live: List<(Handle, Span)> = [] }
+type Model { marks: List<Int>, live: List<(Handle, Span)> = [], pins: List<Handle> = [] }
 
 fn Model.span(self, a: Int, b: Int) -> Span { Span(@marks[min(a, b)], @marks[max(a, b)]) }
+
+fn Model.has(self, handle: Handle) -> Bool { @live.any(entry => entry.0 == handle) }
 
 fn Model.depth_at(self, position: Int) -> Int {
   @live.count(((_, span)) => span.start <= position < span.end)
 }
 
-// A withdrawal picks among all the handles so far, whether or not they're still live.
-type Change = add(Mark, Mark) | withdraw(u8)
+// A u8 picks among all the handles so far, whether or not they're still live.
+type Change = add(Mark, Mark) | withdraw(u8) | pin(u8) | unpin(u8)
 
 // The line starts with a pile of spans, since changes alone would leave it nearly empty.
 type History { spacing: Spacing, pile: List<(Mark, Mark)>, changes: List<Change> }
@@ -62,10 +64,33 @@ fn History.replay(self) -> (Line, Model) {
           expect line.withdraw(handle) fails NotLive {}
         }
       }
+      :pin(pick) => if not issued.is_empty() {
+        handle = issued[Int(pick) % issued.size]
+        if model.has(handle) {
+          expect line.pin(handle) succeeds
+          model.pins.push(handle)
+        } else {
+          expect line.pin(handle) fails NotLive {}
+        }
+      }
+      :unpin(pick) => if not issued.is_empty() {
+        handle = issued[Int(pick) % issued.size]
+        if model.has(handle) {
+          expect line.unpin(handle) succeeds
+          model.pins.retain(pinned => pinned != handle)
+        } else {
+          expect line.unpin(handle) fails NotLive {}
+        }
+      }
     }
   }
 
   (line, model)
+}
+
+test "the pins match the model" (history: History) {
+  (line, model) = history.replay()
+  for (handle, _) in model.live { expect line.is_pinned(handle) == model.pins.has(handle) }
 }
 
 test "the live spans and their depths match the model" (history: History, anywhere: Int) {
@@ -194,14 +219,14 @@ test "withdrawing the spares matches the model, and makes nothing thin" (history
   for required in model.depths_to_try() {
     var trimmed = copy line, left = copy model, withdrawn = List<Handle>()
     for (handle, span) in model.live {
-      if left.exposed_by(handle, span, required).is_empty() {
+      if not model.pins.has(handle) and left.exposed_by(handle, span, required).is_empty() {
         left.live.retain(entry => entry.0 != handle)
         withdrawn.push(handle)
       }
     }
 
     expect trimmed.withdraw_spares(required) == withdrawn
-    expect trimmed.individually_spare(required).is_empty()
+    expect trimmed.individually_spare(required).all(handle => model.pins.has(handle))
     for mark in model.marks {
       expect trimmed.depth_at(mark) == left.depth_at(mark)
       expect trimmed.depth_at(mark) >= min(required, model.depth_at(mark))
