@@ -9,6 +9,7 @@ must terminate
 
 part proofs/ends
 
+import ./demand as demands
 import ./span as spans
 import ./tree { Tree, branches_entered }
 
@@ -23,6 +24,9 @@ pub const whole_line: Span = spans.whole_line
 
 // A number of spans over a position.
 pub type Depth = Int where it >= 0
+
+// A required depth for every position. Make one with `Demand(stretches)`, from a list of Runs.
+pub type Demand = demands.Demand
 
 // Refers to a span that was added to a Line, there and in later copies of it. Every line counts its
 // serials from 0, so a handle holds its span too, or it could find an unrelated one elsewhere.

@@ -56,6 +56,15 @@ pub fn Span.length(self) -> u64 {
   u64(i128(@end) - i128(@start))
 }
 
+// Adds a run after the others, or lengthens the last if they touch and have the same depth.
+pub fn append_run(edit runs: List<Run>, run: Run) {
+  if runs.last() is some(last) and last.span.end == run.span.start and last.depth == run.depth {
+    runs[runs.size - 1] = Run { span: Span(last.span.start, run.span.end), depth: run.depth }
+  } else {
+    runs.push(run)
+  }
+}
+
 pub spec fn any_contains(spans: [Span], position: Int) -> Bool {
   any span in spans { span.start <= position < span.end }
 }

@@ -1,6 +1,6 @@
 // A caller's mistakes, which have to be stopped and not answered.
 
-import coverage { Line, Span, whole_line }
+import coverage { Demand, Line, Run, Span, whole_line }
 import runtime
 import sim
 import tasks
@@ -64,4 +64,9 @@ test "every call stops at a negative required depth" {
 
 test "every call takes the least and the greatest required depth" {
   each(Call.all).make(each(0, Int.max_value()))
+}
+
+test "a demand stops at a negative depth, even in a stretch that's empty or hidden" {
+  stretch = Run { span: Span(5, each(5, 8, 20)), depth: each(-1, Int.min_value()) }
+  expect stopped_by(() => _ = Demand([Run { span: Span(0, 10), depth: 2 }, stretch])) == "Requires"
 }

@@ -3,7 +3,7 @@
 // Every span and window starts and ends at one of a few marks, so they often touch and tie. The
 // positions between two neighboring marks are a cell, and always share a depth.
 
-import coverage { Handle, Line, NotLive, Run, Span }
+import coverage { Demand, Handle, Line, NotLive, Run, Span }
 
 type Mark = Int where 0 <= it <= 11
 type Spacing = adjacent | uneven | extreme
@@ -231,5 +231,35 @@ test "withdrawing the spares matches the model, and makes nothing thin" (history
       expect trimmed.depth_at(mark) == left.depth_at(mark)
       expect trimmed.depth_at(mark) >= min(required, model.depth_at(mark))
     }
+  }
+}
+
+// One of a demand's stretches. A level of 5 stands for the greatest depth.
+type Level = Int where 0 <= it <= 5
+type Need { from: Mark, to: Mark, level: Level }
+
+fn Model.stretches(self, needs: [Need]) -> List<Run> {
+  needs.map(need => Run {
+    span: @span(need.from, need.to),
+    depth: if need.level == 5 { Int.max_value() } else { need.level },
+  })
+}
+
+fn required_at(stretches: [Run], position: Int) -> Int {
+  over = stretches.filter(stretch => stretch.span.start <= position < stretch.span.end)
+  over.map(stretch => stretch.depth).max() else 0
+}
+
+test "a demand reads back over every window as the model does" (
+  spacing: Spacing,
+  needs: List<Need>,
+) {
+  model = Model { marks: spacing.marks() }
+  stretches = model.stretches(needs)
+  demand = Demand(stretches)
+  for window in model.windows() {
+    cells = model.cells(window)
+      .map(cell => Run { ..cell, depth: required_at(stretches, cell.span.start) })
+    expect demand.profile(window) == merged(cells)
   }
 }
