@@ -411,3 +411,37 @@ pub fn Line.withdraw_spares(edit self, required: Depth) -> List<Handle> {
 
   withdrawn
 }
+
+// Where a window has less depth than a demand requires, in order, as the longest possible runs.
+// Each run's `depth` is how much is missing there.
+pub fn Line.shortfalls(self, demand: Demand, window: Span = whole_line) -> List<Run> {
+  var shortfalls = List<Run>()
+  for need in demand.profile(window) {
+    for thin in @thin_stretches(need.depth, need.span) {
+      for run in @profile(thin) {
+        spans.append_run(edit shortfalls, Run { span: run.span, depth: need.depth - run.depth })
+      }
+    }
+  }
+
+  shortfalls
+}
+
+// Like `exposed_by`, with each position's required depth taken from a demand.
+pub fn Line.exposed_against(self, handle: Handle, demand: Demand) -> List<Span> fails NotLive {
+  span = @get(handle) else fail NotLive {}
+  var exposed = List<Span>()
+  for need in demand.profile(span) {
+    for thin in @depths.stretches_at_most(need.depth, need.span) {
+      spans.append_span(edit exposed, thin)
+    }
+  }
+
+  exposed
+}
+
+// Like `is_spare`, with each position's required depth taken from a demand.
+pub fn Line.is_spare_against(self, handle: Handle, demand: Demand) -> Bool fails NotLive {
+  span = @get(handle) else fail NotLive {}
+  demand.profile(span).all(need => @depths.is_all_above(need.depth, need.span))
+}

@@ -56,6 +56,15 @@ pub fn Span.length(self) -> u64 {
   u64(i128(@end) - i128(@start))
 }
 
+// Adds a span after the others, or lengthens the last if they touch.
+pub fn append_span(edit spans: List<Span>, span: Span) {
+  if spans.last() is some(last) and last.end == span.start {
+    spans[spans.size - 1] = Span(last.start, span.end)
+  } else {
+    spans.push(span)
+  }
+}
+
 // Adds a run after the others, or lengthens the last if they touch and have the same depth.
 pub fn append_run(edit runs: List<Run>, run: Run) {
   if runs.last() is some(last) and last.span.end == run.span.start and last.depth == run.depth {

@@ -1,6 +1,6 @@
 // Worked examples of demands, and of what a line does with them.
 
-import coverage { Demand, Line, Run, Span, whole_line }
+import coverage { Demand, Line, NotLive, Run, Span, whole_line }
 
 fn run(start: Int, end: Int, depth: Int) -> Run { Run { span: Span(start, end), depth } }
 
@@ -25,4 +25,39 @@ test "a demand with no stretches, or only empty ones, is 0 everywhere" {
 test "a line's profile makes a demand that reads back the same" {
   profile = line_of([(0, 4), (2, 6), (9, 12)]).profile()
   expect Demand(profile).profile() == profile
+}
+
+test "shortfalls say where and by how much, and are cut at the window's edges" {
+  line = line_of([(8, 12), (10, 13), (12, 17)])
+  expect line.shortfalls(busy_at_noon())
+    == [run(11, 13, 1), run(13, 14, 2), run(14, 16, 1), run(17, 18, 1)]
+  expect line.shortfalls(busy_at_noon(), Span(12, 15))
+    == [run(12, 13, 1), run(13, 14, 2), run(14, 15, 1)]
+}
+
+test "a shortfall goes on where the depth and the demand change together" {
+  expect line_of([(5, 10)]).shortfalls(Demand([run(0, 5, 1), run(5, 10, 2)])) == [run(0, 10, 1)]
+}
+
+test "a bare line falls short of the greatest demand by all of it" {
+  everything = Run { span: whole_line, depth: Int.max_value() }
+  expect Line().shortfalls(Demand([everything])) == [everything]
+}
+
+test "a span is judged by each position's own required depth" {
+  line = line_of([(0, 10), (0, 5)])
+  long = line.handles()[0]
+  light = Demand([run(0, 4, 1)])
+  expect line.is_spare_against(long, light) and line.exposed_against(long, light).is_empty()
+  heavy = Demand([run(0, 4, 1), run(6, 8, 1), run(8, 12, 2)])
+  expect not line.is_spare_against(long, heavy)
+  expect line.exposed_against(long, heavy) == [Span(6, 10)]
+}
+
+test "a span that isn't live can't be asked about against a demand" {
+  var line = line_of([(0, 10), (0, 10)])
+  gone = line.handles()[0]
+  _ = line.withdraw(gone)
+  expect line.is_spare_against(gone, busy_at_noon()) fails NotLive {}
+  expect line.exposed_against(gone, busy_at_noon()) fails NotLive {}
 }

@@ -263,3 +263,32 @@ test "a demand reads back over every window as the model does" (
     expect demand.profile(window) == merged(cells)
   }
 }
+
+// The cells that are below the demand, each with the depth that it lacks.
+fn Model.short_cells(self, stretches: [Run], window: Span) -> List<Run> {
+  @cells(window)
+    .map(cell => Run { ..cell, depth: required_at(stretches, cell.span.start) - cell.depth })
+    .filter(cell => cell.depth > 0)
+}
+
+test "every window's shortfalls match the model" (history: History, needs: List<Need>) {
+  (line, model) = history.replay()
+  stretches = model.stretches(needs)
+  demand = Demand(stretches)
+  for window in model.windows() {
+    expect line.shortfalls(demand, window) == merged(model.short_cells(stretches, window))
+  }
+}
+
+test "what's exposed against a demand matches the model" (history: History, needs: List<Need>) {
+  (line, model) = history.replay()
+  stretches = model.stretches(needs)
+  demand = Demand(stretches)
+  for (handle, span) in model.live {
+    without = Model { marks: model.marks, live: model.live.filter(entry => entry.0 != handle) }
+    short = without.short_cells(stretches, span)
+    exposed = merged(short.map(cell => Run { ..cell, depth: 0 })).map(run => run.span)
+    expect line.exposed_against(handle, demand) == exposed
+    expect line.is_spare_against(handle, demand) == exposed.is_empty()
+  }
+}
