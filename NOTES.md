@@ -29,6 +29,7 @@ None.
 - At a required depth of 0, every position is covered, none is thin, and every span is spare.
 - Runs and stretches are cut at the edges of the window, even if their depth goes on beyond it.
 - A demand's stretch with a negative depth is stopped even if it's empty, or a deeper one hides it.
-- Where trimming has a choice, it goes from left to right, and at each position that needs another
-  span it keeps the one that ends last, or the newest of those. So of unpinned spans with the same
-  ends, older ones go first, and no tie depends on spans that have gone or how a demand was written.
+- Trimming goes from left to right, and at each position that needs another span it keeps the one
+  that ends last. A tie goes to the shorter span, and then to the newer. So of unpinned spans with
+  the same ends, older ones go first, and nothing depends on spans that have gone or on how a demand
+  was written.

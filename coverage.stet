@@ -10,6 +10,7 @@ must terminate
 part proofs/ends
 
 import ./demand as demands
+import ./fewest { Candidate }
 import ./span as spans
 import ./tree { Tree, branches_entered }
 
@@ -444,4 +445,36 @@ pub fn Line.exposed_against(self, handle: Handle, demand: Demand) -> List<Span> 
 pub fn Line.is_spare_against(self, handle: Handle, demand: Demand) -> Bool fails NotLive {
   span = @get(handle) else fail NotLive {}
   demand.profile(span).all(need => @depths.is_all_above(need.depth, need.span))
+}
+
+// Withdraws as many unpinned spans as possible, and returns their handles, oldest first. Every
+// position keeps its demand, or all the depth it had if that was less.
+pub fn Line.trim(edit self, demand: Demand) -> List<Handle> {
+  var candidates = @candidates()
+  fewest.keep_fewest(edit candidates, demand)
+  var unneeded = candidates.filter(candidate => not candidate.is_kept).map(handle_of)
+
+  // They're in order along the line, which is far quicker on a large tree than oldest first.
+  for handle in unneeded {
+    _ = @withdraw(handle) catch _ { never }
+  }
+
+  unneeded.sort_by_int(handle => handle.serial)
+  unneeded
+}
+
+// The live spans in the order of their starts, and then oldest first. The pinned ones are kept.
+fn Line.candidates(self) -> List<Candidate> {
+  var candidates = @handles().map(handle => Candidate {
+    serial: handle.serial,
+    span: handle.span,
+    is_kept: @pinned.has(handle.serial),
+  })
+
+  candidates.sort_by_int(candidate => candidate.span.start)
+  candidates
+}
+
+fn handle_of(candidate: Candidate) -> Handle {
+  Handle { serial: candidate.serial, span: candidate.span }
 }

@@ -50,6 +50,9 @@ pub fn Demand.profile(self, window: Span = whole_line) -> List<Run> {
   })
 }
 
+// The whole run that contains a position.
+internal fn Demand.run_at(self, position: Int) -> Run { @runs[@index_at(position)] }
+
 // Which of the runs contains a position.
 fn Demand.index_at(self, position: Int) -> Int {
   @runs.partition_point(run => run.span.end <= position)

@@ -292,3 +292,101 @@ test "what's exposed against a demand matches the model" (history: History, need
     expect line.is_spare_against(handle, demand) == exposed.is_empty()
   }
 }
+
+// So few spans that every choice among them can be tried.
+type Shift { from: Mark, to: Mark, pin: Level }
+type Rota = List<Shift> where it.size <= 9
+
+// Adds the shifts to a line, and pins those whose `pin` is 1, so that most are free to go.
+fn staff(edit line: Line, spacing: Spacing, rota: [Shift]) -> Model {
+  var model = Model { marks: spacing.marks() }
+  for shift in rota {
+    span = model.span(shift.from, shift.to)
+    handle = line.add(span)
+    model.live.push((handle, span))
+    if shift.pin == 1 {
+      line.pin(handle)
+      model.pins.push(handle)
+    }
+  }
+
+  model
+}
+
+// Whether what's left has every pinned span, and makes no shortfall and worsens none.
+fn Model.allows(self, left: Model, stretches: [Run]) -> Bool {
+  @live.all(((handle, _)) => left.has(handle) or not @pins.has(handle))
+    and @marks.all(
+      mark => left.depth_at(mark) >= min(required_at(stretches, mark), @depth_at(mark))
+    )
+}
+
+// Trims a line, checks all but the number of spans that stay, and returns the model of those.
+fn Model.check_trim(self, take line: Line, stretches: [Run]) -> Model {
+  demand = Demand(stretches)
+  shortfalls = line.shortfalls(demand)
+  gone = line.trim(demand)
+  left = Model { ..self, live: @live.filter(entry => not gone.has(entry.0)) }
+  expect gone == @live.map(entry => entry.0).filter(handle => gone.has(handle))
+  expect line.handles() == left.live.map(entry => entry.0)
+  expect @allows(left, stretches) and line.shortfalls(demand) == shortfalls
+  for mark in @marks { expect line.depth_at(mark) == left.depth_at(mark) }
+  for (handle, _) in left.live { expect line.is_pinned(handle) == @pins.has(handle) }
+  for index, (older, span) in @live {
+    if left.has(older) and not @pins.has(older) {
+      expect not @live[index..].any(((newer, ends)) => ends == span and gone.has(newer))
+    }
+  }
+
+  expect line.trim(demand).is_empty()
+  left
+}
+
+test "trimming keeps the pins and the demand, after any history" (
+  history: History,
+  needs: List<Need>,
+) {
+  (line, model) = history.replay()
+  _ = model.check_trim(line, model.stretches(needs))
+}
+
+test "no choice leaves fewer spans than trimming does" (
+  spacing: Spacing,
+  rota: Rota,
+  needs: List<Need>,
+) {
+  var line = Line()
+  model = staff(edit line, spacing, rota)
+
+  // Many stretches together tend to need every span.
+  stretches = model.stretches(needs.first_items(each(1, 3, needs.size)))
+  fewest = model.check_trim(line, stretches).live.size
+  for choice in 0..1 << rota.size {
+    var left = Model { marks: model.marks }
+    for index, entry in model.live {
+      if (choice >> index) & 1 == 1 { left.live.push(entry) }
+    }
+
+    expect left.live.size >= fewest or not model.allows(left, stretches)
+  }
+}
+
+test "a tie doesn't depend on spans that have gone, or on how the demand was written" (
+  history: History,
+  rota: List<Shift>,
+  needs: List<Need>,
+) {
+  var fresh = Line(), used = history.replay().0
+  earlier = used.handles()
+  model = staff(edit fresh, history.spacing, rota)
+  twin = staff(edit used, history.spacing, rota)
+  for handle in earlier { _ = used.withdraw(handle) }
+
+  stretches = model.stretches(needs.first_items(each(1, 3, needs.size)))
+  by_cell = model.cells(model.span(0, 11))
+    .map(cell => Run { ..cell, depth: required_at(stretches, cell.span.start) })
+  gone = fresh.trim(Demand(stretches))
+  twin_gone = used.trim(Demand(by_cell.reversed()))
+  expect model.live.map(entry => gone.has(entry.0))
+    == twin.live.map(entry => twin_gone.has(entry.0))
+}
