@@ -13,6 +13,9 @@ fn pile(count: Int, unit: Int = 1) -> Line {
   for i in 0..count { _ = line.add(Span(4 * i * unit, (4 * i + 13) * unit)) }
   line
 }
+fn targets(count: Int, unit: Int = 1, depth: Int = 2) -> Demand {
+  Demand(List.filled_by(count, i => Run { span: Span(4 * i * unit, (4 * i + 3) * unit), depth }))
+}
 $line
 END
   )
@@ -44,3 +47,18 @@ compare 16.5 1 'var line = Line(); for i in 0..each(2000, 32000) { line.withdraw
 
 # Emptying a line shrinks its table only now and then.
 compare 24 16 'pile(each(2000, 32000)).withdraw_spares(0).size'
+
+for call in 'shortfalls(demand)' 'trim(demand)'; do
+  compare 24 16 "count = each(2000, 32000); demand = targets(count); pile(count).$call.size"
+
+  # Lengths cost nothing, and nor does the size of a depth.
+  compare 1.1 1 "unit = each(1, 1000000000000); demand = targets(2000, unit); pile(2000, unit).$call.size"
+  compare 1 1 "demand = targets(2000, 1, each(5, 1000000000000)); pile(2000).$call.size"
+done
+
+# These mustn't scan or copy the line or the demand.
+for call in 'demand.profile(span)' 'line.shortfalls(demand, span)' \
+  'line.exposed_against(Handle { serial, span }, demand)' \
+  'line.is_spare_against(Handle { serial, span }, demand)'; do
+  compare 24 16 "count = each(2000, 32000); line = pile(count); demand = targets(count, 1, 4); for serial, span in line.live { $call }"
+done

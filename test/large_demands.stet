@@ -1,0 +1,83 @@
+// Meets demands of 200,000 stretches with a million spans, and prints how long each call takes. It
+// fails if an answer is wrong, or a call is far too slow.
+
+import coverage { Demand, Line, Run, Span }
+import random
+
+const span_count = 1_000_000
+const stretch_count = 200_000
+
+// This allows for a slow machine. A call that paired each span with each stretch would take longer.
+const limit = 30s
+
+data WrongAnswer { call: Text }
+data TooSlow { call: Text, took: Duration }
+
+fn confirm(is_right: Bool, call: Str) {
+  if not is_right { fail WrongAnswer { call } }
+}
+
+fn timed<T>(call: Str, work: fn() -> T) -> T fails TooSlow {
+  start = Clock.monotonic()
+  answer = work()
+  took = Clock.monotonic() - start
+  Console.print("  {call}: {took.ms().with_commas()} ms")
+  if took > limit { fail TooSlow { call, took } }
+  answer
+}
+
+fn run(start: Int, end: Int, depth: Int) -> Run { Run { span: Span(start, end), depth } }
+
+data Outcome { shortfalls: List<Run>, left: List<Span> }
+
+fn exercise(name: Str, spans: [Span], stretches: [Run]) -> Outcome {
+  Console.print(name)
+  var line = Line()
+  for span in spans { _ = line.add(span) }
+  demand = timed("Demand", () => Demand(stretches))
+  shortfalls = timed("shortfalls", () => line.shortfalls(demand))
+  gone = timed("trim", () => line.trim(demand))
+  confirm(gone.size + line.span_count() == spans.size, "trim")
+  confirm(line.shortfalls(demand) == shortfalls, "trim")
+  Outcome { shortfalls, left: line.handles().filter_map(handle => line.get(handle)) }
+}
+
+fn spans_across_many_stretches() {
+  spans = List.filled_by(span_count, i => Span(i, i + span_count))
+  light = List.filled_by(stretch_count, j => run(10 * j, 10 * j + 5, 2))
+  met = exercise("each span crosses half of the stretches", spans, light)
+  confirm(met.shortfalls == [run(0, 1, 1)], "shortfalls")
+  confirm(met.left.size == 4 and met.left[..2] == spans[..2], "trim")
+
+  heavy = light.map(stretch => Run { ..stretch, depth: Int.max_value() })
+  unmet = exercise("the same, at the greatest depth", spans, heavy)
+  confirm(unmet.shortfalls.size == 5 * stretch_count, "shortfalls")
+  confirm(unmet.left == spans, "trim")
+}
+
+fn nested_stretches() {
+  outcome = exercise(
+    "all the stretches overlap, and so do all the spans",
+    List.filled_by(span_count, i => Span(-i, i + 1)),
+    List.filled_by(stretch_count, j => run(-j, j + 1, 2 * (stretch_count - j))),
+  )
+
+  confirm(outcome.shortfalls.is_empty(), "shortfalls")
+  confirm(outcome.left.size == 2 * stretch_count, "trim")
+}
+
+fn huge_span(edit rng: random.Rng) -> Span { Span(-1 - rng.below(1 << 62), rng.below(1 << 62)) }
+
+fn random_places() {
+  var rng = random.new(1)
+  spans = List.filled_by(span_count, _ => huge_span(edit rng))
+  stretches =
+    List.filled_by(stretch_count, _ => Run { span: huge_span(edit rng), depth: rng.below(100_000) })
+  _ = exercise("huge spans and stretches at random places", spans, stretches)
+}
+
+fn main() {
+  spans_across_many_stretches()
+  nested_stretches()
+  random_places()
+}
