@@ -54,6 +54,7 @@ pub type Line {
   claim @depths.is_whole()
   claim every position: Int { @depths.depth(position) == spans_over(@live, position) }
   claim every serial, _ in @live { serial < @next_serial }
+  claim every serial in @pinned { @live.has(serial) }
   claim every method except [add] { @next_serial == old @next_serial }
   // A withdrawn handle never refers to a span again.
   claim every method {
@@ -61,6 +62,15 @@ pub type Line {
       if (old self).has_withdrawn(handle) { @has_withdrawn(handle) }
     }
   }
+  // A pinned span stays live and pinned, and no other gains a pin. The three calls that are left
+  // out claim the same of every handle but the one that they're given.
+  claim every method except [pin, unpin, withdraw] {
+    every handle: Handle { @has_pinned(handle) == (old self).has_pinned(handle) }
+  }
+
+spec fn Line.has_pinned(self, handle: Handle) -> Bool {
+  is_live(@live, handle) and @pinned.has(handle.serial)
+}
 
 spec fn Line.has_withdrawn(self, handle: Handle) -> Bool {
   handle.serial < @next_serial and not is_live(@live, handle)
@@ -159,6 +169,9 @@ pub fn Line.withdraw(edit self, handle: Handle) -> Span fails NotLive {
   }
 
   claim every other: Handle { other == handle or @get(other) == (old self).get(other) }
+  claim every other: Handle {
+    other == handle or @has_pinned(other) == (old self).has_pinned(other)
+  }
 
   proof tree.depths_bound_summary(@depths, @live.size)
   span = @get(handle) else fail NotLive {}
@@ -178,17 +191,37 @@ pub fn Line.withdraw(edit self, handle: Handle) -> Span fails NotLive {
 
 // Keeps a span on the line until it's unpinned, or withdrawn by its own handle.
 pub fn Line.pin(edit self, handle: Handle) fails NotLive {
+  claim never panics
+  claim fails == (@get(handle) is none)
+  claim succeeds == @has_pinned(handle)
+  claim identical(self, Line { ..old self, pinned: @pinned })
+  claim every other: Handle {
+    other == handle or @has_pinned(other) == (old self).has_pinned(other)
+  }
+
   if @get(handle) is none { fail NotLive {} }
   @pinned.add(handle.serial)
 }
 
 // Takes away a span's pin, if it has one.
 pub fn Line.unpin(edit self, handle: Handle) fails NotLive {
+  claim never panics
+  claim fails == (@get(handle) is none)
+  claim not @has_pinned(handle)
+  claim identical(self, Line { ..old self, pinned: @pinned })
+  claim every other: Handle {
+    other == handle or @has_pinned(other) == (old self).has_pinned(other)
+  }
+
   if @get(handle) is none { fail NotLive {} }
   @pinned.swap_remove(handle.serial)
 }
 
 pub fn Line.is_pinned(self, handle: Handle) -> Bool fails NotLive {
+  claim never panics
+  claim fails == (@get(handle) is none)
+  claim if succeeds { result == @has_pinned(handle) }
+
   if @get(handle) is none { fail NotLive {} }
   @pinned.has(handle.serial)
 }
@@ -374,13 +407,18 @@ pub fn Line.withdraw_spares(edit self, required: Depth) -> List<Handle> {
     spans_over(@live, position) >= min(required, spans_over(old @live, position))
   }
 
-  claim every handle: Handle { not can_spare(@live, handle, required) }
+  claim every handle: Handle {
+    @has_pinned(handle) or not can_spare(@live, handle, required)
+  }
+
   claim has_lost_only(@live, old @live, result)
   claim are_oldest_first(result)
 
   // A span never stays just because newer ones went.
   claim every kept: Handle {
-    if is_live(@live, kept) { is_needed_despite_newer(@live, kept, required, result) }
+    if is_live(@live, kept) and not @has_pinned(kept) {
+      is_needed_despite_newer(@live, kept, required, result)
+    }
   }
 
   handles = @handles()
@@ -389,14 +427,20 @@ pub fn Line.withdraw_spares(edit self, required: Depth) -> List<Handle> {
     invariant branches_entered() <= (5 * 64 + 1) * index
     invariant has_lost_only(@live, old @live, withdrawn)
     invariant are_oldest_first(withdrawn)
+    invariant every other: Handle { @has_pinned(other) == (old self).has_pinned(other) }
     invariant every later in handles[index..] { is_live(@live, later) }
     invariant every gone in withdrawn {
       index == handles.size or gone.serial < handles[index].serial
     }
 
-    invariant every earlier in handles[..index] { not can_spare(@live, earlier, required) }
+    invariant every earlier in handles[..index] {
+      @has_pinned(earlier) or not can_spare(@live, earlier, required)
+    }
+
     invariant every kept in handles[..index] {
-      if is_live(@live, kept) { is_needed_despite_newer(@live, kept, required, withdrawn) }
+      if is_live(@live, kept) and not @has_pinned(kept) {
+        is_needed_despite_newer(@live, kept, required, withdrawn)
+      }
     }
 
     invariant every position: Int {
