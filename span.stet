@@ -67,6 +67,12 @@ pub fn append_span(edit spans: List<Span>, span: Span) {
 
 // Adds a run after the others, or lengthens the last if they touch and have the same depth.
 pub fn append_run(edit runs: List<Run>, run: Run) {
+  claim every position: Int {
+    depth_in(runs, position)
+      == depth_in(old runs, position)
+        + if run.span.start <= position < run.span.end { run.depth } else { 0 }
+  }
+
   if runs.last() is some(last) and last.span.end == run.span.start and last.depth == run.depth {
     runs[runs.size - 1] = Run { span: Span(last.span.start, run.span.end), depth: run.depth }
   } else {
@@ -97,4 +103,9 @@ pub spec fn fill_window(runs: [Run], from: Int, window: Span) -> Bool {
     and every i in from + 1..runs.size {
       runs[i - 1].span.end == runs[i].span.start and runs[i - 1].depth != runs[i].depth
     }
+}
+
+// The depth that some runs give a position, which is 0 if none of them contains it.
+pub spec fn depth_in(runs: [Run], position: Int) -> Int {
+  runs.sum(run => if run.span.start <= position < run.span.end { run.depth } else { 0 })
 }
