@@ -457,27 +457,76 @@ pub fn Line.withdraw_spares(edit self, required: Depth) -> List<Handle> {
   withdrawn
 }
 
+// Whether these runs are the shortfalls from `start` up to `end`.
+spec fn Line.lacks(self, demand: Demand, start: Int, end: Int, runs: [Run]) -> Bool {
+  spans.are_longest_in(runs, start, end) and every position: Int {
+    missing = demand.required(position) - spans_over(@live, position)
+    spans.depth_in(runs, position) == if start <= position < end { max(missing, 0) } else { 0 }
+  }
+}
+
+// Whether these are the stretches of a window that would be below the demand with one span fewer.
+spec fn Line.would_lack(self, demand: Demand, window: Span, stretches: [Span]) -> Bool {
+  spans.are_apart_in(stretches, window) and every position in window.start..window.end {
+    spans.any_contains(stretches, position)
+      == (spans_over(@live, position) - 1 < demand.required(position))
+  }
+}
+
 // Where a window has less depth than a demand requires, in order, as the longest possible runs.
 // Each run's `depth` is how much is missing there.
 pub fn Line.shortfalls(self, demand: Demand, window: Span = whole_line) -> List<Run> {
-  var shortfalls = List<Run>()
-  for need in demand.profile(window) {
-    for thin in @thin_stretches(need.depth, need.span) {
-      for run in @profile(thin) {
-        spans.append_run(edit shortfalls, Run { span: run.span, depth: need.depth - run.depth })
+  claim never panics except ["deep recursion"]
+  claim @lacks(demand, window.start, window.end, result)
+
+  var found = List<Run>()
+  needs = demand.profile(window)
+  for index, need in needs {
+    invariant @lacks(demand, window.start, needs.get(index)?.span.start else window.end, found)
+
+    stretches = @thin_stretches(need.depth, need.span)
+    proof spans.none_is_between(stretches, need.span)
+    for at, thin in stretches {
+      invariant @lacks(demand, window.start, stretches.get(at)?.start else need.span.end, found)
+
+      runs = @profile(thin)
+      for i, run in runs {
+        invariant @lacks(demand, window.start, runs.get(i)?.span.start else thin.end, found)
+
+        prove spans_over(@live, run.span.start) == run.depth and 0 <= run.depth < need.depth
+        spans.append_run(edit found, Run { span: run.span, depth: need.depth - run.depth })
       }
     }
   }
 
-  shortfalls
+  found
 }
 
 // Like `exposed_by`, with each position's required depth taken from a demand.
 pub fn Line.exposed_against(self, handle: Handle, demand: Demand) -> List<Span> fails NotLive {
+  claim never panics except ["deep recursion"]
+  claim fails == (@get(handle) is none)
+  claim if succeeds { @would_lack(demand, handle.span, result) }
+
   span = @get(handle) else fail NotLive {}
   var exposed = List<Span>()
-  for need in demand.profile(span) {
-    for thin in @depths.stretches_at_most(need.depth, need.span) {
+  needs = demand.profile(span)
+  for index, need in needs {
+    invariant @would_lack(
+      demand,
+      Span { ..span, end: needs.get(index)?.span.start else span.end },
+      exposed,
+    )
+
+    stretches = @depths.stretches_at_most(need.depth, need.span)
+    proof spans.none_is_between(stretches, need.span)
+    for at, thin in stretches {
+      invariant @would_lack(
+        demand,
+        Span { ..span, end: stretches.get(at)?.start else need.span.end },
+        exposed,
+      )
+
       spans.append_span(edit exposed, thin)
     }
   }
@@ -487,8 +536,18 @@ pub fn Line.exposed_against(self, handle: Handle, demand: Demand) -> List<Span> 
 
 // Like `is_spare`, with each position's required depth taken from a demand.
 pub fn Line.is_spare_against(self, handle: Handle, demand: Demand) -> Bool fails NotLive {
+  claim never panics except ["deep recursion"]
+  claim fails == (@get(handle) is none)
+  claim if succeeds {
+    result == every position in handle.span.start..handle.span.end {
+      spans_over(@live, position) - 1 >= demand.required(position)
+    }
+  }
+
   span = @get(handle) else fail NotLive {}
-  demand.profile(span).all(need => @depths.is_all_above(need.depth, need.span))
+  needs = demand.profile(span)
+  proof spans.runs_leave_no_gap(needs, span)
+  needs.all(need => @depths.is_all_above(need.depth, need.span))
 }
 
 // Withdraws as many unpinned spans as possible, and returns their handles, oldest first. Every

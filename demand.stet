@@ -1,8 +1,6 @@
 // A required depth for every position.
 
-part proofs/runs
-
-import ./span { Run, Span, append_run, depth_in, fill_window, whole_line }
+import ./span as spans { Run, Span, append_run, depth_in, fill_window, whole_line }
 
 // The runs fill the whole line, and are as long as possible. So two demands with the same depths
 // have the same runs, whatever stretches they were made from.
@@ -84,6 +82,15 @@ fn greatest_depths(stretches: [Run]) -> List<Run> {
   runs
 }
 
+// Whether a heap has only stretches that have started by a position, and has all of the first
+// `count` stretches that haven't ended by then.
+spec fn holds_started(heap: [Run], stretches: [Run], count: Int, position: Int) -> Bool {
+  0 <= count <= stretches.size
+    and is_heap(heap, is_deeper)
+    and (every stretch in heap { stretches.has(stretch) and stretch.span.start <= position })
+    and every i in 0..count { stretches[i].span.end <= position or heap.has(stretches[i]) }
+}
+
 fn is_deeper(a: Run, b: Run) -> Bool { a.depth > b.depth }
 
 // The required depths across a window, in the same form as a line's profile.
@@ -95,8 +102,8 @@ pub fn Demand.profile(self, window: Span = whole_line) -> List<Run> {
     every position in run.span.start..run.span.end { @required(position) == run.depth }
   }
 
-  proof runs_are_in_order(@runs, whole_line)
-  proof runs_give_their_depths(@runs, whole_line)
+  proof spans.runs_are_in_order(@runs, whole_line)
+  proof spans.runs_give_their_depths(@runs, whole_line)
   if window.is_empty() { return [] }
   @runs[@index_at(window.start)..@index_at(window.end - 1) + 1].map(run => Run {
     span: Span(max(run.span.start, window.start), min(run.span.end, window.end)),
@@ -110,7 +117,7 @@ internal fn Demand.run_at(self, position: Int) -> Run {
   claim result.span.contains(position)
   claim every at in result.span.start..result.span.end { @required(at) == result.depth }
 
-  proof runs_give_their_depths(@runs, whole_line)
+  proof spans.runs_give_their_depths(@runs, whole_line)
   @runs[@index_at(position)]
 }
 

@@ -1,5 +1,7 @@
 // Ranges of positions.
 
+part proofs/order
+
 // The positions from `start` up to `end`, which isn't included. So one span can end where the next
 // starts without overlapping it.
 pub data Span { start: Int, end: Int } where start <= end
@@ -108,4 +110,16 @@ pub spec fn fill_window(runs: [Run], from: Int, window: Span) -> Bool {
 // The depth that some runs give a position, which is 0 if none of them contains it.
 pub spec fn depth_in(runs: [Run], position: Int) -> Int {
   runs.sum(run => if run.span.start <= position < run.span.end { run.depth } else { 0 })
+}
+
+// Whether these are parts of start..end, in order, none of which is empty, has a depth of 0 or
+// less, or could be joined to the next.
+pub spec fn are_longest_in(runs: [Run], start: Int, end: Int) -> Bool {
+  (every run in runs {
+    start <= run.span.start < run.span.end <= end and run.depth > 0
+  })
+    and every i in 1..runs.size {
+      runs[i - 1].span.end < runs[i].span.start
+        or (runs[i - 1].span.end == runs[i].span.start and runs[i - 1].depth != runs[i].depth)
+    }
 }
