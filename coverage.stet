@@ -7,7 +7,7 @@ pub module
 must only panic explicitly
 must terminate
 
-part proofs/ends
+part proofs/candidates, proofs/ends
 
 import ./demand as demands
 import ./fewest { Candidate }
@@ -550,24 +550,58 @@ pub fn Line.is_spare_against(self, handle: Handle, demand: Demand) -> Bool fails
   needs.all(need => @depths.is_all_above(need.depth, need.span))
 }
 
+// Whether `left` has only spans of this line, including every pinned one, and gives each position
+// its demand, or all the depth that it has here if that's less.
+spec fn Line.could_leave(self, left: SpansBySerial, demand: Demand) -> Bool {
+  (every handle: Handle {
+    if is_live(left, handle) { is_live(@live, handle) } else { not @has_pinned(handle) }
+  })
+    and every position: Int {
+      spans_over(left, position) >= min(demand.required(position), spans_over(@live, position))
+    }
+}
+
 // Withdraws as many unpinned spans as possible, and returns their handles, oldest first. Every
 // position keeps its demand, or all the depth it had if that was less.
 pub fn Line.trim(edit self, demand: Demand) -> List<Handle> {
+  claim never panics except ["deep recursion"]
+  claim (old self).could_leave(@live, demand)
+  claim every other: SpansBySerial {
+    if (old self).could_leave(other, demand) { other.size >= @span_count() }
+  }
+
+  claim has_lost_only(@live, old @live, result)
+  claim are_oldest_first(result)
+
   var candidates = @candidates()
+  spec given = candidates
   fewest.keep_fewest(edit candidates, demand)
   var unneeded = candidates.filter(candidate => not candidate.is_kept).map(handle_of)
 
-  // They're in order along the line, which is far quicker on a large tree than oldest first.
-  for handle in unneeded {
-    _ = @withdraw(handle) catch _ { never }
-  }
-
+  // They're in order along the line, which is quicker on a large tree than oldest first.
+  @withdraw_each(unneeded)
+  proof kept_candidates_are_the_fewest(old self, given, candidates, @live, demand)
   unneeded.sort_by_int(handle => handle.serial)
   unneeded
 }
 
+fn Line.withdraw_each(edit self, handles: [Handle]) {
+  proved require handles.all_distinct(handle => handle.serial)
+  proved require every handle in handles { is_live(@live, handle) and not @has_pinned(handle) }
+  claim has_lost_only(@live, old @live, handles)
+
+  for index, handle in handles {
+    invariant has_lost_only(@live, old @live, handles[..index])
+    invariant every other: Handle { @has_pinned(other) == (old self).has_pinned(other) }
+
+    _ = @withdraw(handle) catch _ { never }
+  }
+}
+
 // The live spans in the order of their starts, and then oldest first. The pinned ones are kept.
 fn Line.candidates(self) -> List<Candidate> {
+  claim fewest.are_by_start(result) and @is_listed_in(result)
+
   var candidates = @handles().map(handle => Candidate {
     serial: handle.serial,
     span: handle.span,
