@@ -561,6 +561,13 @@ spec fn Line.could_leave(self, left: SpansBySerial, demand: Demand) -> Bool {
     }
 }
 
+// Whether every unpinned span with the same ends as this one is newer.
+spec fn Line.has_no_older_twin(self, gone: Handle) -> Bool {
+  every serial, span in @live {
+    span != gone.span or @pinned.has(serial) or serial > gone.serial
+  }
+}
+
 // Withdraws as many unpinned spans as possible, and returns their handles, oldest first. Every
 // position keeps its demand, or all the depth it had if that was less.
 pub fn Line.trim(edit self, demand: Demand) -> List<Handle> {
@@ -572,6 +579,7 @@ pub fn Line.trim(edit self, demand: Demand) -> List<Handle> {
 
   claim has_lost_only(@live, old @live, result)
   claim are_oldest_first(result)
+  claim every gone in result { @has_no_older_twin(gone) }
 
   var candidates = @candidates()
   spec given = candidates
@@ -581,6 +589,7 @@ pub fn Line.trim(edit self, demand: Demand) -> List<Handle> {
   // They're in order along the line, which is quicker on a large tree than oldest first.
   @withdraw_each(unneeded)
   proof kept_candidates_are_the_fewest(old self, given, candidates, @live, demand)
+  proof older_twins_went_first(old self, given, candidates, self)
   unneeded.sort_by_int(handle => handle.serial)
   unneeded
 }
@@ -601,6 +610,7 @@ fn Line.withdraw_each(edit self, handles: [Handle]) {
 // The live spans in the order of their starts, and then oldest first. The pinned ones are kept.
 fn Line.candidates(self) -> List<Candidate> {
   claim fewest.are_by_start(result) and @is_listed_in(result)
+  claim are_ties_oldest_first(result)
 
   var candidates = @handles().map(handle => Candidate {
     serial: handle.serial,

@@ -45,6 +45,15 @@ pub spec fn finishes(more: [Candidate], choice: [Candidate], demand: Demand, lim
     and every position: Int { meets(more, demand, position) }
 }
 
+// Whether each span that has come to be kept has all the later ones with the same ends kept too.
+pub spec fn favors_later_twins(choice: [Candidate], given: [Candidate]) -> Bool {
+  choice.size == given.size and every j in 0..given.size, i in 0..j {
+    if given[i].span == given[j].span and choice[i].is_kept and not given[i].is_kept {
+      choice[j].is_kept
+    }
+  }
+}
+
 pub spec fn are_by_start(choice: [Candidate]) -> Bool {
   every j in 0..choice.size, i in 0..j { choice[i].span.start <= choice[j].span.start }
 }
@@ -70,6 +79,7 @@ type Sweep {
 pub fn keep_fewest(edit candidates: List<Candidate>, demand: Demand) {
   proved require are_by_start(candidates)
   claim extends(candidates, old candidates)
+  claim favors_later_twins(candidates, old candidates)
   claim every position: Int { meets(candidates, demand, position) }
   claim every limit: Int {
     if can_finish(old candidates, demand, limit) { kept_count(candidates) <= limit }
@@ -81,6 +91,7 @@ pub fn keep_fewest(edit candidates: List<Candidate>, demand: Demand) {
     invariant extends(candidates, old candidates) and sweep.tracks(candidates)
     invariant meets_before(candidates, demand, sweep.position)
     invariant is_as_good(candidates, old candidates, demand)
+    invariant favors_later_twins(candidates, old candidates)
 
     sweep.take_in_starts(candidates)
     sweep.drop_ends(proof_only(candidates))
@@ -133,13 +144,15 @@ fn Sweep.keep_up_to(
   claim @kept_ends.size >= required
     or every reserve in @reserves.items() { reserve.end <= @position }
   claim is_as_good(candidates, old candidates, demand)
+  claim favors_later_twins(candidates, old candidates)
 
   while @kept_ends.size < required and @reserves.peek() is some(best) and best.end > @position {
     invariant @is_current(candidates) and extends(candidates, old candidates)
     invariant meets_before(candidates, demand, @position)
     invariant is_as_good(candidates, old candidates, demand)
+    invariant favors_later_twins(candidates, old candidates)
 
-    proof heaps_tell_the_truth(self, candidates)
+    proof first_reserve_is_the_best(self, candidates)
     proof furthest_is_safe(candidates, demand, @position, best.index)
     candidates[best.index].is_kept = true
     @kept_ends.push(best.end, is_earlier)

@@ -111,3 +111,30 @@ proof fn kept_candidates_are_the_fewest(
     any_trimming_is_a_choice(line, given, other, demand)
   }
 }
+
+spec fn are_ties_oldest_first(given: [Candidate]) -> Bool {
+  every j in 0..given.size, i in 0..j {
+    if given[i].span.start == given[j].span.start { given[i].serial < given[j].serial }
+  }
+}
+
+proof fn older_twins_went_first(was: Line, given: [Candidate], choice: [Candidate], now: Line) {
+  require was.is_listed_in(given), are_ties_oldest_first(given)
+  require fewest.extends(choice, given), fewest.favors_later_twins(choice, given)
+  require has_lost_only(now.live, was.live, choice.filter(one => not one.is_kept).map(handle_of))
+  require every handle: Handle { now.has_pinned(handle) == was.has_pinned(handle) }
+
+  claim every one in choice { one.is_kept or now.has_no_older_twin(handle_of(one)) }
+
+  prove every serial, span in now.live {
+    any i in 0..given.size {
+      given[i].serial == serial
+        and given[i].span == span
+        and choice[i].is_kept
+        and given[i].is_kept == now.pinned.has(serial)
+    }
+  } by {
+    prove is_live(was.live, Handle { serial, span })
+    prove now.has_pinned(Handle { serial, span }) == was.has_pinned(Handle { serial, span })
+  }
+}

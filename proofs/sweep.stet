@@ -63,14 +63,16 @@ proof fn free_spans_are_reserves(sweep: Sweep, choice: [Candidate]) {
   }
 }
 
-proof fn heaps_tell_the_truth(sweep: Sweep, choice: [Candidate]) {
+proof fn first_reserve_is_the_best(sweep: Sweep, choice: [Candidate]) {
   require sweep.is_current(choice), sweep.reserves.size > 0
 
   spec best = sweep.reserves.items()[0]
   claim kept_over(choice, sweep.position) == sweep.kept_ends.size
   claim 0 <= best.index < sweep.started and not choice[best.index].is_kept
-  claim every other in choice {
-    if is_free_at(other, sweep.position) { other.span.end <= best.end }
+  claim every index, other in choice {
+    if is_free_at(other, sweep.position) {
+      other.span.end < best.end or (other.span.end == best.end and index <= best.index)
+    }
   }
 
   ends_count_the_kept(sweep, choice, sweep.position)
