@@ -47,7 +47,6 @@ fn greatest_depths(stretches: [Run]) -> List<Run> {
   var runs = List<Run>(), started = Heap<Run>(), next = 0, position = whole_line.start
   while position < whole_line.end {
     decreases whole_line.end - position
-    invariant holds_started(started.items(), stretches, next, position)
     invariant fill_window(runs, 0, Span { start: whole_line.start, end: position })
     invariant every run in runs { run.depth >= 0 }
     invariant every at: Int {
@@ -59,8 +58,6 @@ fn greatest_depths(stretches: [Run]) -> List<Run> {
     }
 
     while next < stretches.size and stretches[next].span.start <= position {
-      invariant holds_started(started.items(), stretches, next, position)
-
       started.push(stretches[next], is_deeper)
       next += 1
     }

@@ -89,9 +89,12 @@ pub fn keep_fewest(edit candidates: List<Candidate>, demand: Demand) {
   while sweep.position < whole_line.end {
     decreases whole_line.end - sweep.position
     invariant extends(candidates, old candidates) and sweep.tracks(candidates)
+
+    // Everything to the left is met.
     invariant meets_before(candidates, demand, sweep.position)
+
+    // Some choice with the fewest spans has all that have been kept so far.
     invariant is_as_good(candidates, old candidates, demand)
-    invariant favors_later_twins(candidates, old candidates)
 
     sweep.take_in_starts(candidates)
     sweep.drop_ends(proof_only(candidates))
@@ -107,8 +110,6 @@ fn Sweep.take_in_starts(edit self, candidates: [Candidate]) {
   claim @tracks(candidates) and @has_all_starts(candidates)
 
   while candidates.get(@started) is some(next) and next.span.start <= @position {
-    invariant @tracks(candidates)
-
     if next.is_kept {
       @kept_ends.push(next.span.end, is_earlier)
     } else {
@@ -123,11 +124,7 @@ fn Sweep.drop_ends(edit self, candidates: ProofOnly<List<Candidate>>) {
   proved require @tracks(candidates)
   claim @tracks(candidates) and @has_no_past_ends()
 
-  while @kept_ends.peek() is some(end) and end <= @position {
-    invariant @tracks(candidates)
-
-    @kept_ends.pop(is_earlier)
-  }
+  while @kept_ends.peek() is some(end) and end <= @position { @kept_ends.pop(is_earlier) }
 }
 
 // Keeps more spans until the position has the required depth, or no other span covers it.

@@ -25,9 +25,6 @@ proof fn same_spans_count_the_same(candidates: [Candidate], live: SpansBySerial)
 
   listed = candidates.map(one => (one.serial, one.span))
   stored = live.entry_list().map(entry => (entry.key, entry.value))
-  prove listed.all_distinct(pair => pair) and stored.all_distinct(pair => pair)
-  prove every pair in listed { stored.has(pair) }
-  prove every pair in stored { listed.has(pair) }
   prove is_permutation(listed, stored)
   prove every position: Int {
     fewest.all_over(candidates, position) == spans_over(live, position)
@@ -64,9 +61,6 @@ proof fn choice_matches(line: Line, given: [Candidate], choice: [Candidate], lef
   }
 
   same_spans_count_the_same(kept, left)
-  prove every position: Int {
-    fewest.kept_over(choice, position) == fewest.all_over(kept, position)
-  }
 }
 
 proof fn any_trimming_is_a_choice(
@@ -81,7 +75,6 @@ proof fn any_trimming_is_a_choice(
 
   rival = given.map(one => Candidate { ..one, is_kept: is_live(left, handle_of(one)) })
   choice_matches(line, given, rival, left)
-  prove fewest.finishes(rival, given, demand, left.size)
 }
 
 proof fn kept_candidates_are_the_fewest(

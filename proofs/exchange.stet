@@ -68,11 +68,8 @@ proof fn rival_can_swap(
   prove every at: Int { meets(swapped, demand, at) } by {
     keeping_more_is_deeper(swapped, choice, at)
     keeping_more_is_deeper(rival, choice, at)
-    prove meets(rival, demand, at)
     prove at < position or kept_over(swapped, at) >= kept_over(rival, at)
   }
-
-  prove finishes(swapped, marked(choice, best, true), demand, limit)
 }
 
 proof fn rival_can_keep_best(
@@ -87,17 +84,11 @@ proof fn rival_can_keep_best(
 
   claim can_finish(marked(choice, best, true), demand, limit)
 
-  if rival[best].is_kept {
-    prove finishes(rival, marked(choice, best, true), demand, limit)
-  } else {
-    // The rival is deeper at the position, so it keeps some span there that `choice` doesn't.
+  if not rival[best].is_kept {
     keeping_more_is_deeper(rival, choice, position)
-    prove kept_over(choice, position) < all_over(choice, position)
-    prove meets(rival, demand, position)
+
+    // The rival is deeper at the position, so it keeps some span there that `choice` doesn't.
     prove kept_over(choice, position) < kept_over(rival, position)
-    prove any other in 0..choice.size {
-      rival[other].is_kept and is_free_at(choice[other], position)
-    }
 
     prove every other in 0..choice.size {
       if rival[other].is_kept and is_free_at(choice[other], position) {

@@ -16,13 +16,6 @@ pub proof fn runs_give_their_depths(runs: [Run], window: Span) {
   }
 
   runs_are_in_order(runs, window)
-  prove every i in 0..runs.size, position in runs[i].span.start..runs[i].span.end {
-    depth_in(runs, position) == runs[i].depth
-  } by {
-    prove depth_in(runs[..i], position) == 0
-    prove depth_in(runs[i + 1..], position) == 0
-    prove runs == runs[..i] + [runs[i]] + runs[i + 1..]
-  }
 }
 
 pub proof fn runs_leave_no_gap(runs: [Run], window: Span) {
@@ -30,13 +23,6 @@ pub proof fn runs_leave_no_gap(runs: [Run], window: Span) {
 
   claim every position in window.start..window.end {
     any run in runs { run.span.start <= position < run.span.end }
-  }
-
-  prove every position in window.start..window.end {
-    any run in runs { run.span.start <= position < run.span.end }
-  } by {
-    prove runs.find_where(run => position < run.span.end) is some(i)
-      and runs[i].span.start <= position
   }
 }
 

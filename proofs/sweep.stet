@@ -48,9 +48,6 @@ proof fn ends_count_the_kept(sweep: Sweep, choice: [Candidate], at: Int) {
   claim kept_over(choice, at) == sweep.kept_ends.size
 
   prove sweep.kept_ends.items().count(end => end > at) == sweep.kept_ends.size
-  prove kept_over(choice[sweep.started..], at) == 0
-  prove kept_over(choice[..sweep.started], at)
-    == choice[..sweep.started].count(one => one.is_kept and one.span.end > at)
 }
 
 proof fn free_spans_are_reserves(sweep: Sweep, choice: [Candidate]) {
@@ -76,8 +73,6 @@ proof fn first_reserve_is_the_best(sweep: Sweep, choice: [Candidate]) {
   }
 
   ends_count_the_kept(sweep, choice, sweep.position)
-  free_spans_are_reserves(sweep, choice)
-  heap_root_is_minimum(sweep.reserves.items(), is_preferred)
 }
 
 proof fn met_until_next_change(sweep: Sweep, choice: List<Candidate>, demand: Demand, need: Run) {
@@ -90,15 +85,10 @@ proof fn met_until_next_change(sweep: Sweep, choice: List<Candidate>, demand: De
     meets(choice, demand, at)
   }
 
-  heap_root_is_minimum(sweep.kept_ends.items(), is_earlier)
   free_spans_are_reserves(sweep, choice)
   prove every at in sweep.position..min(need.span.end, sweep.next_change(choice)) {
     meets(choice, demand, at)
   } by {
     ends_count_the_kept(sweep, choice, at)
-    if sweep.kept_ends.size < need.depth {
-      prove every one in choice { not is_free_at(one, at) }
-      prove kept_over(choice, at) == all_over(choice, at)
-    }
   }
 }
