@@ -1,5 +1,5 @@
 # coverage
-A huge line of integer positions that counts how many spans cover each one: tests over lines of code, reads over a genome, or shifts over a day. Add and withdraw spans by handle, and ask how much is covered, where the pile is deepest or too thin, and which spans can be spared.
+A huge line of integer positions that counts how many spans cover each one: tests over lines of code, reads over a genome, or shifts over a day. Add and withdraw spans by handle, and ask how much is covered, where the pile is deepest or too thin, and which spans can be spared. Given a demand that varies along the line, it finds the shortfalls, and trims the pile to the fewest spans that will do.
 
 Add it to a Stet project with `stet add DIR local/coverage`, where DIR is this folder. Then:
 
@@ -23,6 +23,34 @@ fn main() {
 ```
 demo/main.stet is a longer program, which plans a help desk's shifts.
 
+## Planning a rota
+A desk needs one person from 8:00 to 18:00, and two around noon. Bo has been promised a shift.
+
+```stet
+import local/coverage { Demand, Handle, Line, Run, Span }
+
+fn main() {
+  demand = Demand([Run { span: Span(8, 18), depth: 1 }, Run { span: Span(11, 14), depth: 2 }])
+
+  var rota = Line(), names = Map<Handle, Text>()
+  offers = [("Ann", 8, 14), ("Bo", 11, 13), ("Cy", 8, 11), ("Di", 13, 17), ("Ed", 11, 15)]
+  for (name, start, end) in offers {
+    shift = rota.add(Span(start, end))
+    names[shift] = name
+    if name == "Bo" { rota.pin(shift) }
+  }
+
+  // Nobody has offered the last hour.
+  for gap in rota.shortfalls(demand) {
+    Console.print("{gap.span} is short by {gap.depth}")  // 17..18 is short by 1
+  }
+
+  released = rota.trim(demand)
+  Console.print(released.map(shift => names[shift]).join(", "))        // Cy, Ed
+  Console.print(rota.handles().map(shift => names[shift]).join(", "))  // Ann, Bo, Di
+}
+```
+
 ## Calls
 `Span(start, end)` includes its start but not its end. The ends can be any Ints, and may be equal. It panics if they're the wrong way round, so use `Span.checked` for numbers from outside. A *window* is a Span to look in, and one in brackets defaults to `whole_line`.
 
@@ -40,20 +68,32 @@ demo/main.stet is a longer program, which plans a help desk's shifts.
 | `exposed_by(handle, required)` | Lists the stretches of a span that would be too thin without it, even if they already are. |
 | `is_spare(handle, required)` | Says whether all of a span has the required depth without it. |
 | `individually_spare(required)` | Lists the spans that are spare while all the others stay. |
-| `withdraw_spares(required)` | Withdraws each span, oldest first, that's still spare in its turn, and returns their handles. |
+| `withdraw_spares(required)` | Withdraws each unpinned span, oldest first, that's still spare in its turn, and returns their handles. |
+| `pin(handle)`, `unpin(handle)`, `is_pinned(handle)` | Set, clear and read a span's pin. Only `withdraw` takes a pinned span off the line. |
+| `shortfalls(demand, [window])` | Lists the longest runs that are below the demand by one amount. Each run's `depth` is that amount. |
+| `exposed_against(handle, demand)`, `is_spare_against(handle, demand)` | Are `exposed_by` and `is_spare`, with each position's own required depth. |
+| `trim(demand)` | Withdraws as many unpinned spans as possible, and returns their handles. Every position keeps its demand, or all the depth it had if that was less. |
 
-- **To drop several spans, use `withdraw_spares`,** since two may be spare only because of each other. It leaves none that's spare, but not always the fewest possible. To see what it would do, call it on a copy of the line.
-- `withdraw`, `exposed_by` and `is_spare` fail with `NotLive` if the handle's span isn't on the line, as when it has been withdrawn.
+`Demand(stretches)` takes a list of Runs in any order. Where they overlap, the greatest depth applies, and outside them all it's 0. A demand belongs to no line, and `demand.profile([window])` reads it back in the form of a line's profile.
+
+- **To drop several spans, use `trim` or `withdraw_spares`,** since two may be spare only because of each other. `trim` leaves the fewest possible. `withdraw_spares` goes by age, and may leave far more. To see what either would do, call it on a copy of the line.
+- Of unpinned spans with the same ends, `trim` takes older ones first. Other ties depend only on the demand's depths and on the live spans, their order and their pins.
+- A pin changes no depth or report, so a pinned span may still be called spare. A copy of a line takes the pins along, and then has its own.
+- Apart from `get`, each call that takes a handle fails with `NotLive` if the handle's span isn't on the line, as when it has been withdrawn.
 - A handle is for the line that made it, and later copies. It holds its span's ends, and how many spans that line had been given before. So another line refuses it, unless that line was given the same span in the same turn. Then the two handles are equal, even as a Map's keys.
 
 ## Cost
 The depths are kept in a trie with one branch for each position where the depth changes, so a span's length costs nothing. A path has about log₂ n branches if the ends are spread out, and never more than 64.
 
-`add`, `withdraw`, `depth_at`, `deepest`, `next_thin`, `is_spare` and `covered_length(1)` each follow a few paths. At a greater depth, `covered_length` follows up to one for each place where the profile crosses that depth, and at worst reads the window's whole trie. Listing stretches or runs takes up to a few paths for each, and the last two calls visit every span.
+`add`, `withdraw`, `depth_at`, `deepest`, `next_thin`, `is_spare` and `covered_length(1)` each follow a few paths. At a greater depth, `covered_length` follows up to one for each place where the profile crosses that depth, and at worst reads the window's whole trie. Listing stretches or runs takes up to a few paths for each, and `individually_spare` and `withdraw_spares` visit every span.
+
+A demand is a sorted list of runs, and making one sorts its stretches. A question against it finds the window's runs by binary search, and then follows a few paths for each of them and for each stretch that it finds. `trim` sorts the live spans, sweeps once over them and the demand, and withdraws those that it didn't keep. None of this depends on a length, or on the size of a required depth.
 
 A line gives memory back as its spans are withdrawn. Now and then an `add` or a `withdraw` resizes the table of spans, which visits them all, but adds only a constant to the average call.
 
 With a million spans at random places, `add`, `withdraw` and `deepest` took 3 to 4 µs, and the whole profile 0.2 s. With the spans in order, those three took 0.3 µs. The program that times them, test/scale.stet, peaked at about 360 MB.
+
+In test/large_demands.stet, making a demand of 200,000 stretches took up to 0.05 s, and listing the shortfalls of a million spans up to 0.2 s. Trimming them took about 0.5 s if they were added in order, and 3.5 s if they were at random places.
 
 ## What's proved
 For any spans, windows and order of calls:
@@ -62,12 +102,16 @@ For any spans, windows and order of calls:
 - Withdrawing a span removes it and no other, and leaves the depths as if it had never been added. Its handle never finds a span again.
 - On any line at all, a handle finds either nothing or a span with the ends that it was made for.
 - A span is called spare exactly when all its positions would have the required depth once it was withdrawn.
-- `withdraw_spares` makes no position too thin, takes nothing from one that already was, and leaves no spare span. The handles that it returns are those of the spans that it withdrew. Older spans go first: each span that stays would be needed even if the newer ones that went were put back.
+- `withdraw_spares` makes no position too thin, takes nothing from one that already was, and leaves no spare span that isn't pinned. The handles that it returns are those of the spans that it withdrew. Older spans go first: each unpinned span that stays would be needed even if the newer ones that went were put back.
 - Covered lengths, profiles, the deepest run, and thin and exposed stretches are just what the table says, given those depths.
+- A demand requires, at each position, the greatest depth of its stretches there, or 0, and its profile gives those depths.
+- Shortfalls, and what's exposed or spare against a demand, are just what the table says, given the depth and the demand at each position.
+- `trim` makes no shortfall and worsens none, and no choice of spans that does likewise and keeps the pinned ones leaves fewer. The handles that it returns are those of the spans that it withdrew. Of unpinned spans with the same ends, older ones go first.
+- A pinned span leaves the line only when it's withdrawn by its own handle. Spans start unpinned, and `pin` and `unpin` change nothing but that one span's pin.
 - Every list of handles is oldest first, with none repeated.
 - Apart from one leaf at the start of the line, the trie has leaves only where the ends of live spans fall. It has at most two branches for each live span, and at most 64 on a path.
 - Every call ends, and no valid one in the table of calls panics or overflows, within the limits below.
-- A call goes into at most this many of the trie's branches, where *h* is the number on its longest path.
+- Each call below goes into at most this many of the trie's branches, where *h* is the number on its longest path.
 
 | Call | Branches |
 |-|-|
@@ -88,13 +132,15 @@ For any spans, windows and order of calls:
 - Branches are counted by the calls of the three functions that choose a way at one (proofs/costs.stet). Other work, such as a copy, a sort or a lookup in a Map, isn't counted.
 
 ### Checked at run time
-A span whose ends are the wrong way round, or a negative required depth, stops the caller with a panic. Tests try both, and the second on every call that takes a depth.
+A span whose ends are the wrong way round, or a negative required depth, stops the caller with a panic. Tests try both, and the second on every call that takes a depth, and on a demand's stretches.
 
 ### Only tested
 - The default arguments, and printing a Span or a `NotLive`.
 - That the stack is enough for a trie of the greatest height.
-- That other work, and a line's memory in bytes. test/growth.sh checks that work and memory for each span stay about the same with 16 times as many spans, and that adding and sparing far longer ones costs no more. tests/memory.tests checks that a line holds at most 1 KB, and 600 bytes for each live span, however many it had before.
+- That other work, and a line's memory in bytes. test/growth.sh checks that work and memory for each span stay about the same with 16 times as many spans, and that adding and sparing far longer ones costs no more. tests/memory.tests checks that a line holds at most 1 KB, and 600 bytes for each live span, however many it had before, or 950 if it has had pins.
+- The cost of making a demand, asking about one, and trimming. test/growth.sh checks how it grows, and that a small question doesn't read the whole line or demand.
+- That trimming's other ties don't depend on spans that have gone, or on how the demand was written.
 - That a path has about log₂ n branches if the ends are spread out.
-- Real time. test/scale.stet fails if a call is far too slow, but the figures under Cost were measured by hand.
+- Real time. test/scale.stet and test/large_demands.stet fail if a call is far too slow, but the figures under Cost were measured by hand.
 
-The tests also compare every call with a plain list of spans, and large piles with a sweep over their sorted ends.
+The tests also compare every call with a plain list of spans, trimming with every choice among up to nine spans, and large piles with a sweep over their sorted ends.

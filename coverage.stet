@@ -372,7 +372,7 @@ pub fn Line.is_spare(self, handle: Handle, required: Depth) -> Bool fails NotLiv
 }
 
 // The spans that are each spare while all the others stay, oldest first. Two of them may be spare
-// only because of each other, so to withdraw more than one, use `withdraw_spares`.
+// only because of each other, so to withdraw more than one, use `withdraw_spares` or `trim`.
 pub fn Line.individually_spare(self, required: Depth) -> List<Handle> {
   claim never panics except ["deep recursion"]
   claim branches_entered() <= 3 * @height() * @span_count()

@@ -117,3 +117,11 @@ test "an empty span stays only if it's pinned, even at an end of the line" {
   at = each(whole_line.start, 7, whole_line.end)
   expect trimmed(line_of([(at, at), (at, at)]), everywhere(1), [0]) == [1]
 }
+
+test "the README's rota keeps a promised shift that would otherwise go" {
+  rota = line_of([(8, 14), (11, 13), (8, 11), (13, 17), (11, 15)])
+  demand = Demand([run(8, 18, 1), run(11, 14, 2)])
+  expect rota.shortfalls(demand) == [run(17, 18, 1)]
+  expect trimmed(rota, demand, [1]) == [2, 4]
+  expect trimmed(rota, demand) == [1, 2]
+}
