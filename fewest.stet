@@ -96,13 +96,21 @@ pub fn keep_fewest(edit candidates: List<Candidate>, demand: Demand) {
     // Some choice with the fewest spans has all that have been kept so far.
     invariant is_as_good(candidates, old candidates, demand)
 
+    position = sweep.position
     sweep.take_in_starts(candidates)
     sweep.drop_ends(proof_only(candidates))
-    need = demand.run_at(sweep.position)
+    need = demand.run_at(position)
     sweep.keep_up_to(need.depth, edit candidates, proof_only(demand))
     proof met_until_next_change(sweep, candidates, demand, need)
-    sweep.position = min(need.span.end, sweep.next_change(candidates))
+    sweep.position = advance(position, min(need.span.end, sweep.next_change(candidates)))
   }
+}
+
+// Its `require` shows that the sweep ends, even to a user's build that doesn't prove the claims.
+fn advance(from: Int, to: Int) -> Int {
+  require from < to
+
+  to
 }
 
 fn Sweep.take_in_starts(edit self, candidates: [Candidate]) {

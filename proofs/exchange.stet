@@ -84,7 +84,10 @@ proof fn rival_can_keep_best(
 
   claim can_finish(marked(choice, best, true), demand, limit)
 
-  if not rival[best].is_kept {
+  if rival[best].is_kept {
+    // The rival will do as it is.
+    prove finishes(rival, marked(choice, best, true), demand, limit)
+  } else {
     keeping_more_is_deeper(rival, choice, position)
 
     // The rival is deeper at the position, so it keeps some span there that `choice` doesn't.
