@@ -75,6 +75,9 @@ proof fn any_trimming_is_a_choice(
 
   rival = given.map(one => Candidate { ..one, is_kept: is_live(left, handle_of(one)) })
   choice_matches(line, given, rival, left)
+
+  // Keeping just the spans that are left is one way to finish.
+  prove fewest.finishes(rival, given, demand, left.size)
 }
 
 proof fn kept_candidates_are_the_fewest(

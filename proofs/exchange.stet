@@ -70,6 +70,9 @@ proof fn rival_can_swap(
     keeping_more_is_deeper(rival, choice, at)
     prove at < position or kept_over(swapped, at) >= kept_over(rival, at)
   }
+
+  // It has as many spans as the rival, and `best` is one of them.
+  prove finishes(swapped, marked(choice, best, true), demand, limit)
 }
 
 proof fn rival_can_keep_best(
@@ -92,6 +95,11 @@ proof fn rival_can_keep_best(
 
     // The rival is deeper at the position, so it keeps some span there that `choice` doesn't.
     prove kept_over(choice, position) < kept_over(rival, position)
+
+    // That's the span to swap.
+    prove any other in 0..choice.size {
+      rival[other].is_kept and is_free_at(choice[other], position)
+    }
 
     prove every other in 0..choice.size {
       if rival[other].is_kept and is_free_at(choice[other], position) {
