@@ -1,7 +1,10 @@
 # Notes
 
 ## Open questions
-None.
+- **Should clearing a window take the pinned spans inside it?** Its ticket says that it withdraws the
+  spans inside, and doesn't mention pins, but rule 9 has to hold. So a pinned span stays, with its
+  pin, and its handle isn't returned: a promised shift survives a closed day until it's unpinned or
+  withdrawn by its handle. To take it too, rule 9 would need an exception.
 
 ## Rules that must always hold
 1. The depth at a position is the number of live spans that contain it.
@@ -20,11 +23,14 @@ None.
    pinned spans leaves fewer.
 9. A pinned span leaves the line only when it's withdrawn by its own handle.
 10. Every answer against a demand agrees with the depth and the demand at each position.
+11. Clearing never withdraws a span that reaches outside the window, so no depth outside the window
+    changes.
+12. The handles that clearing returns are exactly those of the spans that it withdrew, oldest first.
 
 ## Other rules
 - The greatest Int can end a span, so it's never inside one, and its depth and demand are 0.
-- An empty span gets a handle, covers nothing, and is always spare. Trimming takes it unless it's
-  pinned.
+- An empty span gets a handle, covers nothing, and is always spare. Unless it's pinned, trimming
+  takes it, and so does clearing a window that has it within or on either edge, even an empty window.
 - Adding the same span twice gives two handles, and counts twice.
 - At a required depth of 0, every position is covered, none is thin, and every span is spare.
 - Runs and stretches are cut at the edges of the window, even if their depth goes on beyond it.
