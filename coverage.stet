@@ -594,6 +594,19 @@ pub fn Line.trim(edit self, demand: Demand) -> List<Handle> {
   unneeded
 }
 
+// Withdraws the unpinned spans that lie inside a window, including empty ones on its edges, and
+// returns their handles, oldest first. A span that reaches outside the window stays whole.
+pub fn Line.clear(edit self, window: Span) -> List<Handle> {
+  cleared =
+    @handles().filter(handle => lies_inside(handle.span, window) and not @pinned.has(handle.serial))
+  @withdraw_each(cleared)
+  cleared
+}
+
+fn lies_inside(span: Span, window: Span) -> Bool {
+  window.start <= span.start and span.end <= window.end
+}
+
 fn Line.withdraw_each(edit self, handles: [Handle]) {
   proved require handles.all_distinct(handle => handle.serial)
   proved require every handle in handles { is_live(@live, handle) and not @has_pinned(handle) }

@@ -234,6 +234,28 @@ test "withdrawing the spares matches the model, and makes nothing thin" (history
   }
 }
 
+test "clearing each window matches the model, and changes no depth outside it" (history: History) {
+  (line, model) = history.replay()
+  for window in model.windows() {
+    var cleared = copy line, left = Model { marks: model.marks }, withdrawn = List<Handle>()
+    for (handle, span) in model.live {
+      if span.start < window.start or span.end > window.end or model.pins.has(handle) {
+        left.live.push((handle, span))
+      } else {
+        withdrawn.push(handle)
+      }
+    }
+
+    expect cleared.clear(window) == withdrawn
+    expect cleared.handles() == left.live.map(entry => entry.0)
+    for (handle, _) in left.live { expect cleared.is_pinned(handle) == model.pins.has(handle) }
+    for mark in model.marks {
+      expect cleared.depth_at(mark) == left.depth_at(mark)
+      expect window.start <= mark < window.end or cleared.depth_at(mark) == model.depth_at(mark)
+    }
+  }
+}
+
 // One of a demand's stretches. A level of 5 stands for the greatest depth.
 type Level = Int where 0 <= it <= 5
 type Need { from: Mark, to: Mark, level: Level }
