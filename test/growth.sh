@@ -62,3 +62,7 @@ for call in 'demand.profile(span)' 'line.shortfalls(demand, span)' \
   'line.is_spare_against(Handle { serial, span }, demand)'; do
   compare 24 16 "count = each(2000, 32000); line = pile(count); demand = targets(count, 1, 4); for serial, span in line.live { $call }"
 done
+
+# This clears half of the spans. The length of a span or of the window costs nothing.
+compare 24 16 'count = each(2000, 32000); pile(count).clear(Span(count, 3 * count)).size'
+compare 1.1 1 'unit = each(1, 1000000000000); pile(2000, unit).clear(Span(2000 * unit, 6000 * unit)).size'

@@ -1,6 +1,6 @@
 // How much memory a line holds, as the runtime counts it.
 
-import coverage { Handle, Line, Span }
+import coverage { Handle, Line, Span, whole_line }
 import runtime
 import tasks
 
@@ -39,6 +39,16 @@ test "a line that's emptied gives its memory back" {
   expect emptied <= most_bytes_for(0)
 }
 
+test "a line that's cleared gives its memory back" {
+  cleared = bytes_held(() => {
+    var line = pile(5000)
+    _ = line.clear(whole_line)
+    line
+  })
+
+  expect cleared <= most_bytes_for(0)
+}
+
 type Count = Int where 0 <= it <= 1000
 
 type Wave =
@@ -46,6 +56,7 @@ type Wave =
   | keep_oldest(u8)
   | keep_newest(u8)
   | withdraw_spares(u8)
+  | clear_up_to(Count)
   | use_a_copy
   | pin_all
 
@@ -56,6 +67,7 @@ fn Wave.apply(self, edit line: Line) {
     :keep_oldest(kept) => withdraw_each(edit line, handles.last_items(max(handles.size - kept, 0)))
     :keep_newest(kept) => withdraw_each(edit line, handles.first_items(max(handles.size - kept, 0)))
     :withdraw_spares(required) => _ = line.withdraw_spares(required)
+    :clear_up_to(end) => _ = line.clear(Span(0, end))
     :use_a_copy => line = copy line
     :pin_all => pin_all(edit line)
   }
