@@ -597,6 +597,23 @@ pub fn Line.trim(edit self, demand: Demand) -> List<Handle> {
 // Withdraws the unpinned spans that lie inside a window, including empty ones on its edges, and
 // returns their handles, oldest first. A span that reaches outside the window stays whole.
 pub fn Line.clear(edit self, window: Span) -> List<Handle> {
+  claim never panics except ["deep recursion"]
+  claim branches_entered() <= (2 * 64 + 1) * result.size
+  claim every handle: Handle {
+    is_inside = window.start <= handle.span.start and handle.span.end <= window.end
+    result.has(handle)
+      == (is_inside and is_live(old @live, handle) and not (old self).has_pinned(handle))
+  }
+
+  claim has_lost_only(@live, old @live, result)
+  claim are_oldest_first(result)
+
+  // No depth outside the window changes.
+  claim every position: Int {
+    window.start <= position < window.end
+      or spans_over(@live, position) == spans_over(old @live, position)
+  }
+
   cleared =
     @handles().filter(handle => lies_inside(handle.span, window) and not @pinned.has(handle.serial))
   @withdraw_each(cleared)
@@ -607,15 +624,29 @@ fn lies_inside(span: Span, window: Span) -> Bool {
   window.start <= span.start and span.end <= window.end
 }
 
+spec fn handles_over(handles: [Handle], position: Int) -> Int {
+  handles.count(handle => handle.span.start <= position < handle.span.end)
+}
+
 fn Line.withdraw_each(edit self, handles: [Handle]) {
   proved require handles.all_distinct(handle => handle.serial)
   proved require every handle in handles { is_live(@live, handle) and not @has_pinned(handle) }
+  claim branches_entered() <= (2 * 64 + 1) * handles.size
   claim has_lost_only(@live, old @live, handles)
+  claim every position: Int {
+    spans_over(@live, position) == spans_over(old @live, position) - handles_over(handles, position)
+  }
 
   for index, handle in handles {
+    invariant branches_entered() <= (2 * 64 + 1) * index
     invariant has_lost_only(@live, old @live, handles[..index])
     invariant every other: Handle { @has_pinned(other) == (old self).has_pinned(other) }
+    invariant every position: Int {
+      spans_over(@live, position)
+        == spans_over(old @live, position) - handles_over(handles[..index], position)
+    }
 
+    proof no_path_has_more_than_64_branches(self)
     _ = @withdraw(handle) catch _ { never }
   }
 }
