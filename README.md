@@ -73,11 +73,13 @@ fn main() {
 | `shortfalls(demand, [window])` | Lists the longest runs that are below the demand by one amount. Each run's `depth` is that amount. |
 | `exposed_against(handle, demand)`, `is_spare_against(handle, demand)` | Are `exposed_by` and `is_spare`, with each position's own required depth. |
 | `trim(demand)` | Withdraws as many unpinned spans as possible, and returns their handles. Every position keeps its demand, or all the depth it had if that was less. |
+| `clear(window)` | Withdraws the unpinned spans that lie inside the window, and returns their handles, oldest first. It may leave the window thin or bare. |
 
 `Demand(stretches)` takes a list of Runs in any order. Where they overlap, the greatest depth applies, and outside them all it's 0. A demand belongs to no line, and `demand.profile([window])` reads it back in the form of a line's profile.
 
 - **To drop several spans, use `trim` or `withdraw_spares`,** since two may be spare only because of each other. `trim` leaves the fewest possible. `withdraw_spares` goes by age, and may leave far more. To see what either would do, call it on a copy of the line.
 - Of unpinned spans with the same ends, `trim` takes older ones first. Other ties depend only on the demand's depths and on the live spans, their order and their pins.
+- A span lies inside a window if it starts at or after the window's start, and ends at or before its end. So `clear` takes an empty span on either edge, even of an empty window. It leaves a span that reaches outside whole. **It leaves pinned spans too,** so unpin any that should go.
 - A pin changes no depth or report, so a pinned span may still be called spare. A copy of a line takes the pins along, and then has its own.
 - Apart from `get`, each call that takes a handle fails with `NotLive` if the handle's span isn't on the line, as when it has been withdrawn.
 - A handle is for the line that made it, and later copies. It holds its span's ends, and how many spans that line had been given before. So another line refuses it, unless that line was given the same span in the same turn. Then the two handles are equal, even as a Map's keys.
@@ -89,11 +91,15 @@ The depths are kept in a trie with one branch for each position where the depth 
 
 A demand is a sorted list of runs, and making one sorts its stretches. A question against it finds the window's runs by binary search, and then follows a few paths for each of them and for each stretch that it finds. `trim` sorts the live spans, sweeps once over them and the demand, and withdraws those that it didn't keep. None of this depends on a length, or on the size of a required depth.
 
+`clear` lists and sorts all the live spans, however small the window is, and then follows a few paths for each that it withdraws. The window's length costs nothing.
+
 A line gives memory back as its spans are withdrawn. Now and then an `add` or a `withdraw` resizes the table of spans, which visits them all, but adds only a constant to the average call.
 
 With a million spans at random places, `add`, `withdraw` and `deepest` took 3 to 4 µs, and the whole profile 0.2 s. With the spans in order, those three took 0.3 µs. The program that times them, test/scale.stet, peaked at about 360 MB.
 
 In test/large_demands.stet, making a demand of 200,000 stretches took up to 0.05 s, and listing the shortfalls of a million spans up to 0.2 s. Trimming them took about 0.5 s if they were added in order, and 3.5 s if they were at random places.
+
+In test/large_clears.stet, clearing half of a million spans took about 0.1 s if they were added in order, and 2 s if they were at random places. Clearing a window that had none of them took 0.02 s.
 
 ## What's proved
 For any spans, windows and order of calls:
@@ -107,6 +113,7 @@ For any spans, windows and order of calls:
 - A demand requires, at each position, the greatest depth of its stretches there, or 0, and its profile gives those depths.
 - Shortfalls, and what's exposed or spare against a demand, are just what the table says, given the depth and the demand at each position.
 - `trim` makes no shortfall and worsens none, and no choice of spans that does likewise and keeps the pinned ones leaves fewer. The handles that it returns are those of the spans that it withdrew. Of unpinned spans with the same ends, older ones go first.
+- `clear` withdraws every unpinned span that lies inside the window and no other, and changes no depth outside the window. The handles that it returns are those of the spans that it withdrew.
 - A pinned span leaves the line only when it's withdrawn by its own handle. Spans start unpinned, and `pin` and `unpin` change nothing but that one span's pin.
 - Every list of handles is oldest first, with none repeated.
 - Apart from one leaf at the start of the line, the trie has leaves only where the ends of live spans fall. It has at most two branches for each live span, and at most 64 on a path.
@@ -126,6 +133,7 @@ For any spans, windows and order of calls:
 | `thin_stretches`, and `exposed_by` of a live span | 6h, and 6h for each stretch |
 | `individually_spare` | 3h for each live span |
 | `withdraw_spares` | 321 for each live span, which is 5h + 1 at the greatest h |
+| `clear` | 129 for each span that it withdraws, which is 2h + 1 at the greatest h |
 
 ### Where the proofs stop
 - They assume that memory and the stack don't run out, and that a line is given fewer than 2⁶³ spans in its life. `stet add` reports 7 unproved guards for this: one is on that count, and six are on the stack, in recursions that go no deeper than the trie.
@@ -137,10 +145,10 @@ A span whose ends are the wrong way round, or a negative required depth, stops t
 ### Only tested
 - The default arguments, and printing a Span or a `NotLive`.
 - That the stack is enough for a trie of the greatest height.
-- That other work, and a line's memory in bytes. test/growth.sh checks that work and memory for each span stay about the same with 16 times as many spans, and that adding and sparing far longer ones costs no more. tests/memory.tests checks that a line holds at most 1 KB, and 600 bytes for each live span, however many it had before, or 950 if it has had pins.
+- That other work, and a line's memory in bytes. test/growth.sh checks that work and memory for each span stay about the same with 16 times as many spans, and that adding, sparing and clearing far longer ones costs no more. tests/memory.tests checks that a line holds at most 1 KB, and 600 bytes for each live span, however many it had before, or 950 if it has had pins.
 - The cost of making a demand, asking about one, and trimming. test/growth.sh checks how it grows, and that a small question doesn't read the whole line or demand.
 - That trimming's other ties don't depend on spans that have gone, or on how the demand was written.
 - That a path has about log₂ n branches if the ends are spread out.
-- Real time. test/scale.stet and test/large_demands.stet fail if a call is far too slow, but the figures under Cost were measured by hand.
+- Real time. test/scale.stet, test/large_demands.stet and test/large_clears.stet fail if a call is far too slow, but the figures under Cost were measured by hand.
 
 The tests also compare every call with a plain list of spans, trimming with every choice among up to nine spans, and large piles with a sweep over their sorted ends.
