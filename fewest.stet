@@ -88,6 +88,8 @@ pub fn keep_fewest(edit candidates: List<Candidate>, demand: Demand) {
   var sweep = Sweep {}
   while sweep.position < whole_line.end {
     decreases whole_line.end - sweep.position
+
+    // The sweep only keeps more spans, and its heaps agree with those that it has reached.
     invariant extends(candidates, old candidates) and sweep.tracks(candidates)
 
     // Everything to the left is met.

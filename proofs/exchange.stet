@@ -91,6 +91,7 @@ proof fn rival_can_keep_best(
     // The rival will do as it is.
     prove finishes(rival, marked(choice, best, true), demand, limit)
   } else {
+    // The rival has the same spans, so it needs the same depth at the position.
     keeping_more_is_deeper(rival, choice, position)
 
     // The rival is deeper at the position, so it keeps some span there that `choice` doesn't.
