@@ -105,10 +105,10 @@ In test/large_clears.stet, clearing half of a million spans took about 0.1 s if 
 For any spans, windows and order of calls:
 - A Span has the ends that it was given, `Span.checked` refuses just those that are the wrong way round, and `whole_line` takes in every span.
 - The depth at a position is the number of live spans that contain it. Spans that touch have no overlap and no gap.
-- Withdrawing a span removes it and no other, and leaves the depths as if it had never been added. Its handle never finds a span again.
+- Withdrawing a span removes it and no other, and leaves the depths as if it had never been added. Its handle never finds a span on that line again.
 - On any line at all, a handle finds either nothing or a span with the ends that it was made for.
 - A span is called spare exactly when all its positions would have the required depth once it was withdrawn.
-- `withdraw_spares` makes no position too thin, takes nothing from one that already was, and leaves no spare span that isn't pinned. The handles that it returns are those of the spans that it withdrew. Older spans go first: each unpinned span that stays would be needed even if the newer ones that went were put back.
+- `withdraw_spares` makes no position too thin, takes nothing from one that already was, and leaves no spare span that isn't pinned. The handles that it returns are those of the spans that it withdrew. Older spans go first, so no span stays just because newer ones went.
 - Covered lengths, profiles, the deepest run, and thin and exposed stretches are just what the table says, given those depths.
 - A demand requires, at each position, the greatest depth of its stretches there, or 0, and its profile gives those depths.
 - Shortfalls, and what's exposed or spare against a demand, are just what the table says, given the depth and the demand at each position.
@@ -118,7 +118,7 @@ For any spans, windows and order of calls:
 - Every list of handles is oldest first, with none repeated.
 - Apart from one leaf at the start of the line, the trie has leaves only where the ends of live spans fall. It has at most two branches for each live span, and at most 64 on a path.
 - Every call ends, and no valid one in the table of calls panics or overflows, within the limits below.
-- Each call below goes into at most this many of the trie's branches, where *h* is the number on its longest path.
+- Each call below goes into at most this many of the trie's branches, where *h* is the number of branches on the trie's longest path.
 
 | Call | Branches |
 |-|-|
@@ -136,18 +136,20 @@ For any spans, windows and order of calls:
 | `clear` | 129 for each span that it withdraws, which is 2h + 1 at the greatest h |
 
 ### Where the proofs stop
+- **A program that calls `trim` can't be released yet.** Trimming's proofs pass in this package, but four of them fail when that program runs `stet prove` or `stet release`. `stet build` works. REVIEWS.md has the details.
+- The rules about handles don't keep two lines apart. If both were given the same span in the same turn, either handle withdraws it from either line, even if it's pinned. The same goes for a line that's restored from an earlier copy, which can give out a withdrawn handle again.
 - They assume that memory and the stack don't run out, and that a line is given fewer than 2⁶³ spans in its life. `stet add` reports 7 unproved guards for this: one is on that count, and six are on the stack, in recursions that go no deeper than the trie.
-- Branches are counted by the calls of the three functions that choose a way at one (proofs/costs.stet). Other work, such as a copy, a sort or a lookup in a Map, isn't counted.
+- The table counts only branches, so it isn't a limit on time. Other work, such as a copy, a sort or a lookup in a Map, isn't counted, and `clear` reads every live span even if it withdraws none. A branch counts when the code calls one of three functions to choose a side there (proofs/costs.stet).
 
 ### Checked at run time
-A span whose ends are the wrong way round, or a negative required depth, stops the caller with a panic. Tests try both, and the second on every call that takes a depth, and on a demand's stretches.
+A span whose ends are the wrong way round, or a negative required depth, stops the caller with a panic. Tests try reversed spans, and a negative depth in every call that takes one and in a demand's stretches.
 
 ### Only tested
 - The default arguments, and printing a Span or a `NotLive`.
 - That the stack is enough for a trie of the greatest height.
-- That other work, and a line's memory in bytes. test/growth.sh checks that work and memory for each span stay about the same with 16 times as many spans, and that adding, sparing and clearing far longer ones costs no more. tests/memory.tests checks that a line holds at most 1 KB, and 600 bytes for each live span, however many it had before, or 950 if it has had pins.
+- The work that the table of branches leaves out, and a line's memory in bytes. test/growth.sh checks that work and memory for each span stay about the same with 16 times as many spans, and that adding, sparing and clearing far longer ones costs no more. tests/memory.tests checks that a line holds at most 1 KB plus 600 bytes for each live span, however many it had before. If it has had pins, that's 950 bytes for each.
 - The cost of making a demand, asking about one, and trimming. test/growth.sh checks how it grows, and that a small question doesn't read the whole line or demand.
-- That trimming's other ties don't depend on spans that have gone, or on how the demand was written.
+- That where several choices leave equally few spans, the one that `trim` makes doesn't depend on spans that have gone, or on how the demand was written.
 - That a path has about log₂ n branches if the ends are spread out.
 - Real time. test/scale.stet, test/large_demands.stet and test/large_clears.stet fail if a call is far too slow, but the figures under Cost were measured by hand.
 
