@@ -39,3 +39,20 @@ All of it was through programs that import the package, in separate projects.
 - README.md's two examples and the ticket's case 6 gave their stated answers.
 - Reversed spans and negative depths stopped a built program, and `clear()` with no window didn't compile.
 - Each thing that README.md calls proved was read against its claims. `stet prove --list-claims` calls many of them weak, saying for instance that `depth_at` could return 0 and `clear` could do nothing. Both slips were tried in a copy, and the prover refused both, as it did a loop that never ends.
+
+## 2027-01-07, a second review, of 2c5b99d
+No new bug was found, and no call gave a wrong answer. The bug above is still there: a program that calls `trim` fails `stet release` on the same four claims.
+
+### For the owner to decide
+These could hurt a user, though README.md promises nothing about the first two, and allows the third.
+- **Does "seconds at most" apply to a program that's built as JavaScript?** Built by `stet build --js` and run in node 22, test/large_clears.stet and test/large_demands.stet both stop with their own `TooSlow`. On a million spans at random places, clearing half took 42 s and trimming 52 s, where native builds took 2.5 s and 2.6 s. With positions below 250 million, as on a chromosome, that clear still took 19 s. The tickets' own large cases, whose spans are in order, took 1.2 s and 5.8 s.
+- **Should a user be able to save a line, or send its answers as JSON?** `is Json` doesn't compile on a user's record that holds a `Span`, a `Handle`, a `Demand` or a `Line`, and the user can't add it to `Span` themselves. Spans can be copied into a type of the user's own, but a handle can't be printed or written as bytes either. So a service that keeps a rota needs ids of its own, and has to rebuild the line, with its order and pins, after a restart.
+- **Is it enough that `covered_length` is only sure to be quick at a depth of 1?** With a million reads of 150 to 449 positions, at random among ten million, `covered_length(30)` took 41 ms a call, where a million calls at depth 1 took 15 ms in all. At that rate, asking after each of 10,000 more reads would take 7 minutes.
+
+### What was tried
+This looked where the first review didn't, again through programs that import the package.
+- **Other builds.** 300 random histories printed the same 10 MB of answers as a native program, under `stet run`, as JavaScript and as Wasm. They had pins, restored copies, and ends around every power of two and at the least and greatest Int. Without `trim`, a release agreed too. A library that wraps the package for JavaScript or Wasm gave exact lengths above 2⁵³, and refused reversed and fractional ends.
+- **Stricter importers.** Twenty programs, each trying one call on a line of one span, were released under `must only panic explicitly` and `must terminate`. Only the one for `trim` failed. A user's own claims about `is_spare` and `clear` were proved. README.md's first example is refused under `must not panic`, for guards in the package that aren't proved.
+- **Misuse.** Nine ways to give a reversed span or a negative depth, such as editing a run that `profile` returned, were all stopped in a release and in JavaScript. Forging or editing a handle, and reaching the pins, the tree or a private call, didn't compile.
+- **Time.** Eight shapes of a million spans, among them nanosecond times, starts 2⁴² apart, a very tall trie and orders that are hard to sort, each got a demand of a million stretches, a Map keyed by every handle, and `deepest` and `exposed_by` for every span. No step took 5 s. With all of them pinned, `trim`, `clear` and `withdraw_spares` took nothing. With a tenth pinned, trimming changed no shortfall, and trimming again took nothing.
+- **Several tasks.** Eight tasks added, pinned, trimmed and cleared on one line in `shared_state`, with changes that failed halfway. Its span count and profile came out right. Each change there copies the line, which took 70 ms with a million spans.
