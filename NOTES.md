@@ -26,6 +26,8 @@
 11. Clearing never withdraws a span that reaches outside the window, so no depth outside the window
     changes.
 12. The handles that clearing returns are exactly those of the spans that it withdrew, oldest first.
+13. A new program that adds the package can be proved and released at the first try, whichever of
+    its calls it makes.
 
 ## Other rules
 - The greatest Int can end a span, so it's never inside one, and its depth and demand are 0.

@@ -136,7 +136,6 @@ For any spans, windows and order of calls:
 | `clear` | 129 for each span that it withdraws, which is 2h + 1 at the greatest h |
 
 ### Where the proofs stop
-- **A program that calls `trim` can't be released yet.** Trimming's proofs pass in this package, but four of them fail when that program runs `stet prove` or `stet release`. `stet build` works. REVIEWS.md has the details.
 - The rules about handles don't keep two lines apart. If both were given the same span in the same turn, either handle withdraws it from either line, even if it's pinned. The same goes for a line that's restored from an earlier copy, which can give out a withdrawn handle again.
 - They assume that memory and the stack don't run out, and that a line is given fewer than 2⁶³ spans in its life. `stet add` reports 7 unproved guards for this: one is on that count, and six are on the stack, in recursions that go no deeper than the trie.
 - The table counts only branches, so it isn't a limit on time. Other work, such as a copy, a sort or a lookup in a Map, isn't counted, and `clear` reads every live span even if it withdraws none. A branch counts when the code calls one of three functions to choose a side there (proofs/costs.stet).
@@ -145,6 +144,7 @@ For any spans, windows and order of calls:
 A span whose ends are the wrong way round, or a negative required depth, stops the caller with a panic. Tests try reversed spans, and a negative depth in every call that takes one and in a demand's stretches.
 
 ### Only tested
+- That a program that adds the package can be proved and released. test/release.sh does both in new projects, for "Planning a rota" and for a program that makes every call.
 - The default arguments, and printing a Span or a `NotLive`.
 - That the stack is enough for a trie of the greatest height.
 - The work that the table of branches leaves out, and a line's memory in bytes. test/growth.sh checks that work and memory for each span stay about the same with 16 times as many spans, and that adding, sparing and clearing far longer ones costs no more. tests/memory.tests checks that a line holds at most 1 KB plus 600 bytes for each live span, however many it had before. If it has had pins, that's 950 bytes for each.

@@ -34,9 +34,13 @@ pub spec fn extends(more: [Candidate], choice: [Candidate]) -> Bool {
   }
 }
 
+// An `any` over this covers the lists that proofs build. One over a List only covers those that are
+// short enough for a program to hold.
+pub spec data Choice { candidates: List<Candidate> }
+
 // Whether some way of keeping more spans meets the demand everywhere, with at most `limit` in all.
 pub spec fn can_finish(choice: [Candidate], demand: Demand, limit: Int) -> Bool {
-  any more: List<Candidate> { finishes(more, choice, demand, limit) }
+  any more: Choice { finishes(more.candidates, choice, demand, limit) }
 }
 
 pub spec fn finishes(more: [Candidate], choice: [Candidate], demand: Demand, limit: Int) -> Bool {

@@ -117,11 +117,11 @@ proof fn furthest_is_safe(choice: [Candidate], demand: Demand, position: Int, be
 
   claim is_as_good(marked(choice, best, true), choice, demand)
 
-  prove every limit: Int, rival: List<Candidate> {
-    if finishes(rival, choice, demand, limit) {
+  prove every limit: Int, rival: Choice {
+    if finishes(rival.candidates, choice, demand, limit) {
       can_finish(marked(choice, best, true), demand, limit)
     }
   } by {
-    rival_can_keep_best(rival, choice, demand, limit, position, best)
+    rival_can_keep_best(rival.candidates, choice, demand, limit, position, best)
   }
 }

@@ -7,12 +7,13 @@ spec fn Sweep.tracks(self, choice: [Candidate]) -> Bool {
   are_by_start(choice)
     and @started <= choice.size
     and (every i in 0..@started { choice[i].span.start <= @position })
+    and is_heap(@kept_ends.items(), is_earlier)
     and are_kept_ends(@kept_ends.items(), choice[..@started], @position)
     and are_reserves(@reserves.items(), choice[..@started])
 }
 
 spec fn are_kept_ends(ends: [Int], started: [Candidate], position: Int) -> Bool {
-  is_heap(ends, is_earlier) and every at in position..whole_line.end + 1 {
+  every at in position..whole_line.end + 1 {
     ends.count(end => end > at) == started.count(one => one.is_kept and one.span.end > at)
   }
 }
@@ -76,6 +77,7 @@ proof fn first_reserve_is_the_best(sweep: Sweep, choice: [Candidate]) {
 }
 
 proof fn met_until_next_change(sweep: Sweep, choice: List<Candidate>, demand: Demand, need: Run) {
+  require choice.size <= Size.max_items()  // It's passed to `next_change`, which is ordinary code.
   require sweep.is_current(choice), need.span.contains(sweep.position)
   require every at in need.span.start..need.span.end { demand.required(at) == need.depth }
   require sweep.kept_ends.size >= need.depth
