@@ -1,6 +1,7 @@
 // A caller's mistakes, which have to be stopped and not answered.
 
 import coverage { Demand, Line, Run, Span, whole_line }
+import json
 import runtime
 import sim
 import tasks
@@ -69,4 +70,10 @@ test "every call takes the least and the greatest required depth" {
 test "a demand stops at a negative depth, even in a stretch that's empty or hidden" {
   stretch = Run { span: Span(5, each(5, 8, 20)), depth: each(-1, Int.min_value()) }
   expect stopped_by(() => _ = Demand([Run { span: Span(0, 10), depth: 2 }, stretch])) == "Requires"
+}
+
+test "a run with a negative depth can be read from JSON, but a demand stops at it" {
+  stretch = json.decode<Run>(`{"span":{"start":5,"end":8},"depth":-1}`)
+  expect stretch.depth == -1
+  expect stopped_by(() => _ = Demand([stretch])) == "Requires"
 }

@@ -1,0 +1,77 @@
+// Spans and runs as JSON.
+
+import coverage { Demand, Line, Run, Span, whole_line }
+import json { Json }
+
+fn run(start: Int, end: Int, depth: Int) -> Run { Run { span: Span(start, end), depth } }
+
+fn desk_demand() -> Demand { Demand([run(8, 18, 1), run(11, 14, 2)]) }
+
+fn desk_rota() -> Line {
+  var rota = Line()
+  for span in [Span(8, 14), Span(11, 13), Span(8, 11), Span(13, 17), Span(11, 15)] {
+    _ = rota.add(span)
+  }
+
+  rota.pin(rota.handles()[1])
+  rota
+}
+
+test "shortfalls are written as spans with depths, and read back equal" {
+  shortfalls = desk_rota().shortfalls(desk_demand())
+  text = json.encode(shortfalls)
+  expect text == `[{"span":{"start":17,"end":18},"depth":1}]`
+  expect json.decode<List<Run>>(text) == shortfalls
+}
+
+test "the whole line and an empty span are written exactly, and read back equal" {
+  expect json.encode(whole_line) == `{"start":-9223372036854775808,"end":9223372036854775807}`
+  expect json.encode(Span(7, 7)) == `{"start":7,"end":7}`
+  span = each(whole_line, Span(7, 7))
+  expect json.decode<Span>(json.encode(span)) == span
+}
+
+test "reading fails if a span's ends are reversed, missing or not integers" {
+  text = each(
+    `{"start":9,"end":3}`,
+    `{"end":3,"start":9}`,
+    `{"start":1,"end":3,"start":9}`,
+    `{"start":9223372036854775807,"end":-9223372036854775808}`,
+    `{"start":9}`,
+    `{"start":-9}`,
+    `{"end":9}`,
+    `{}`,
+    `{"start":1.5,"end":3}`,
+    `{"start":1,"end":3.5}`,
+    `{"start":"1","end":3}`,
+    `{"start":null,"end":3}`,
+    `{"start":0,"end":9223372036854775808}`,
+  )
+
+  expect json.decode<Span>(text) fails json.Error { .. }
+  expect json.decode<Run>(`{"depth":1,"span":` + text + `}`) fails json.Error { .. }
+}
+
+data Shift { span: Span, is_pinned: Bool }
+data Plan is Json { shifts: List<Shift>, stretches: List<Run> }
+
+test "a rota that's saved and read back trims as the original would" {
+  rota = desk_rota()
+  shifts = rota.handles().map(handle => Shift {
+    span: rota.get(handle) else panic("it's live"),
+    is_pinned: rota.is_pinned(handle),
+  })
+
+  plan = json.decode<Plan>(json.encode(Plan { shifts, stretches: desk_demand().profile() }))
+
+  var restored = Line()
+  for shift in plan.shifts {
+    handle = restored.add(shift.span)
+    if shift.is_pinned { restored.pin(handle) }
+  }
+
+  untrimmed = copy restored
+  gone = restored.trim(Demand(plan.stretches))
+  expect gone == [untrimmed.handles()[2], untrimmed.handles()[4]]
+  expect gone.filter_map(handle => untrimmed.get(handle)) == [Span(8, 11), Span(11, 15)]
+}
