@@ -1,7 +1,8 @@
 // Laws about several calls, stated as a user of the package would see them. This file is only here
 // for its proofs.
 
-import ./coverage { Depth, Handle, Line, Span }
+import json
+import ./coverage { Depth, Handle, Line, Run, Span }
 
 // Withdrawing a span exactly undoes adding it.
 pub fn add_then_withdraw(edit line: Line, span: Span) -> Span {
@@ -43,4 +44,16 @@ pub fn ask_then_withdraw(edit line: Line, handle: Handle, required: Depth) -> Bo
   was_spare = line.is_spare(handle, required)
   _ = line.withdraw(handle)
   was_spare
+}
+
+// A span or a run that's written as JSON reads back equal.
+pub proof fn write_then_read(span: Span, run: Run) {
+  claim json.try_decode<Span>(json.encode(span)) == span
+  claim json.try_decode<Run>(json.encode(run)) == run
+}
+
+// No text reads as a reversed span, by itself or in a run.
+pub proof fn read_any_text(text: Str) {
+  claim if json.try_decode<Span>(text) is some(span) { span.start <= span.end }
+  claim if json.try_decode<Run>(text) is some(run) { run.span.start <= run.span.end }
 }

@@ -52,6 +52,12 @@ test "reading fails if a span's ends are reversed, missing or not integers" {
   expect json.decode<Run>(`{"depth":1,"span":` + text + `}`) fails json.Error { .. }
 }
 
+test "any two integers read as a span just when they're in order" (a: Int, b: Int) {
+  (start, end) = each((a, b), (b, a), (a, a))
+  text = json.object().put("start", start).put("end", end).finish()
+  expect json.try_decode<Span>(text) == Span.checked(start, end)
+}
+
 data Shift { span: Span, is_pinned: Bool }
 data Plan is Json { shifts: List<Shift>, stretches: List<Run> }
 
