@@ -28,6 +28,7 @@
 12. The handles that clearing returns are exactly those of the spans that it withdrew, oldest first.
 13. A new program that adds the package can be proved and released at the first try, whichever of
     its calls it makes.
+14. A span or a run that's written as JSON reads back equal, and no text reads as a reversed span.
 
 ## Other rules
 - The greatest Int can end a span, so it's never inside one, and its depth and demand are 0.
@@ -41,3 +42,5 @@
   that ends last. A tie goes to the shorter span, and then to the newer. So of unpinned spans with
   the same ends, older ones go first, and nothing depends on spans that have gone or on how a demand
   was written.
+- Reading JSON takes 1.0 as the integer 1, but refuses 1e2. Fields may come in any order, and
+  unknown ones are skipped, unless the caller reads strictly.

@@ -84,6 +84,52 @@ fn main() {
 - Apart from `get`, each call that takes a handle fails with `NotLive` if the handle's span isn't on the line, as when it has been withdrawn.
 - A handle is for the line that made it, and later copies. It holds its span's ends, and how many spans that line had been given before. So another line refuses it, unless that line was given the same span in the same turn. Then the two handles are equal, even as a Map's keys.
 
+## Sending and saving as JSON
+A Span is written as `{"start":17,"end":18}`, and a Run as `{"span":{"start":17,"end":18},"depth":1}`, alone or inside your own records. Reading a span whose ends are reversed, missing or not integers fails with a `json.Error`. A run's negative depth is read as it is, and `Demand` panics at it, so check the depths of runs from outside. JavaScript's `JSON.parse` rounds ends beyond 2⁵³, such as those of `whole_line`, so give `profile` a window before you send its runs there.
+
+Handles, demands and lines have no written form. Save a demand as its runs, and a line as its spans, oldest first, with their pins. Adding those again, in that order, gives the handles to use from then on.
+
+```stet
+import json { Json }
+import local/coverage { Demand, Line, Run, Span }
+
+data Shift { span: Span, is_pinned: Bool }
+
+// With this `where`, a negative depth fails as it's read, and never reaches `Demand`.
+data Plan is Json { shifts: List<Shift>, stretches: List<Run> }
+  where every stretch in stretches { stretch.depth >= 0 }
+
+fn save(line: Line, demand: Demand) -> Text {
+  shifts = line.handles().map(handle => Shift {
+    span: line.get(handle) else panic("it's live"),
+    is_pinned: line.is_pinned(handle),
+  })
+
+  json.encode(Plan { shifts, stretches: demand.profile() })
+}
+
+fn load(saved: Str) -> (Line, Demand) {
+  plan = json.decode<Plan>(saved)
+  var line = Line()
+  for shift in plan.shifts {
+    handle = line.add(shift.span)
+    if shift.is_pinned { line.pin(handle) }
+  }
+
+  (line, Demand(plan.stretches))
+}
+
+fn main() {
+  var line = Line()
+  line.pin(line.add(Span(8, 17)))
+  saved = save(line, Demand([Run { span: Span(8, 18), depth: 1 }]))
+
+  (restored, demand) = load(saved)
+  gaps = restored.shortfalls(demand)
+  Console.print(json.encode(gaps))  // [{"span":{"start":17,"end":18},"depth":1}]
+}
+```
+
 ## Cost
 The depths are kept in a trie with one branch for each position where the depth changes, so a span's length costs nothing. A path has about log₂ n branches if the ends are spread out, and never more than 64.
 
@@ -104,6 +150,7 @@ In test/large_clears.stet, clearing half of a million spans took about 0.1 s if 
 ## What's proved
 For any spans, windows and order of calls:
 - A Span has the ends that it was given, `Span.checked` refuses just those that are the wrong way round, and `whole_line` takes in every span.
+- A span or a run that's written as JSON reads back equal, and no text reads as a reversed span.
 - The depth at a position is the number of live spans that contain it. Spans that touch have no overlap and no gap.
 - Withdrawing a span removes it and no other, and leaves the depths as if it had never been added. Its handle never finds a span on that line again.
 - On any line at all, a handle finds either nothing or a span with the ends that it was made for.
@@ -144,7 +191,8 @@ For any spans, windows and order of calls:
 A span whose ends are the wrong way round, or a negative required depth, stops the caller with a panic. Tests try reversed spans, and a negative depth in every call that takes one and in a demand's stretches.
 
 ### Only tested
-- That a program that adds the package can be proved and released. test/release.sh does both in new projects, for "Planning a rota" and for a program that makes every call.
+- That a program that adds the package can be proved and released. test/release.sh does both in new projects, for the rota and JSON examples above and for a program that makes every call.
+- The names and order of the fields in JSON, that ends which are missing or not integers are refused, and that handles, demands and lines can't be written.
 - The default arguments, and printing a Span or a `NotLive`.
 - That the stack is enough for a trie of the greatest height.
 - The work that the table of branches leaves out, and a line's memory in bytes. test/growth.sh checks that work and memory for each span stay about the same with 16 times as many spans, and that adding, sparing and clearing far longer ones costs no more. tests/memory.tests checks that a line holds at most 1 KB plus 600 bytes for each live span, however many it had before. If it has had pins, that's 950 bytes for each.

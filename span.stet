@@ -2,9 +2,11 @@
 
 part proofs/order
 
+import json { Json }
+
 // The positions from `start` up to `end`, which isn't included. So one span can end where the next
 // starts without overlapping it.
-pub data Span { start: Int, end: Int } where start <= end
+pub data Span is Json { start: Int, end: Int } where start <= end
 
 // Every position that a span can contain.
 pub const whole_line = Span { start: Int.min_value(), end: Int.max_value() }
@@ -14,7 +16,7 @@ claim every span: Span {
 }
 
 // Neighboring positions that all have the same depth.
-pub data Run { span: Span, depth: Int }
+pub data Run is Json { span: Span, depth: Int }
 
 Span is Shown {
   fn text(self) -> Text { "{@start}..{@end}" }

@@ -36,6 +36,8 @@ example 'Planning a rota' | release rota '17..18 is short by 1
 Cy, Ed
 Ann, Bo, Di'
 
+example 'Sending and saving as JSON' | release saving '[{"span":{"start":17,"end":18},"depth":1}]'
+
 release bare_trim 0 <<'END'
 import local/coverage { Demand, Line }
 
