@@ -55,6 +55,30 @@ fn spans_across_many_stretches() {
   confirm(unmet.left == spans, "trim")
 }
 
+fn sparing_long_spans() {
+  Console.print("asking about spans that each cross half of the stretches")
+  var line = Line()
+  handles = List.filled_by(span_count, i => line.add(Span(i, i + span_count)))
+  light = List.filled_by(stretch_count, j => run(10 * j, 10 * j + 5, 2))
+
+  // Every span covers 999,999.
+  needs_all = Demand(light + [run(999_999, 1_000_000, 1_000_000)])
+  confirm(not line.is_spare_against(handles[500_000], needs_all), "is_spare_against")
+  needs_all_but_one = Demand(light + [run(999_999, 1_000_000, 999_999)])
+  confirm(line.is_spare_against(handles[500_000], needs_all_but_one), "is_spare_against")
+
+  // This looks at the time as it goes, since slow answers would take an hour in all.
+  demand = Demand(light)
+  start = Clock.monotonic()
+  for index, handle in handles {
+    confirm(line.is_spare_against(handle, demand) == (index >= 2), "is_spare_against")
+    took = Clock.monotonic() - start
+    if took > limit { fail TooSlow { call: "is_spare_against", took } }
+  }
+
+  Console.print("  is_spare_against: {(Clock.monotonic() - start).ms().with_commas()} ms")
+}
+
 fn nested_stretches() {
   outcome = exercise(
     "all the stretches overlap, and so do all the spans",
@@ -78,6 +102,7 @@ fn random_places() {
 
 fn main() {
   spans_across_many_stretches()
+  sparing_long_spans()
   nested_stretches()
   random_places()
 }
