@@ -534,6 +534,13 @@ pub fn Line.exposed_against(self, handle: Handle, demand: Demand) -> List<Span> 
   exposed
 }
 
+// Whether every position of a window is deeper than a demand requires anywhere.
+spec fn Line.is_deeper_than_all(self, demand: Demand, window: Span) -> Bool {
+  every position in window.start..window.end, anywhere: Int {
+    spans_over(@live, position) > demand.required(anywhere)
+  }
+}
+
 // Like `is_spare`, with each position's required depth taken from a demand.
 pub fn Line.is_spare_against(self, handle: Handle, demand: Demand) -> Bool fails NotLive {
   claim never panics except ["deep recursion"]
@@ -542,6 +549,11 @@ pub fn Line.is_spare_against(self, handle: Handle, demand: Demand) -> Bool fails
     result == every position in handle.span.start..handle.span.end {
       spans_over(@live, position) - 1 >= demand.required(position)
     }
+  }
+
+  // Where the line is deep enough for any of the demand, this costs what `is_spare` does.
+  claim if @is_deeper_than_all(demand, handle.span) {
+    branches_entered() <= 3 * @height() and Demand.profile never called
   }
 
   span = @get(handle) else fail NotLive {}

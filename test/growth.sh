@@ -63,6 +63,12 @@ for call in 'demand.profile(span)' 'line.shortfalls(demand, span)' \
   compare 24 16 "count = each(2000, 32000); line = pile(count); demand = targets(count, 1, 4); for serial, span in line.live { $call }"
 done
 
+# Where the line is deeper than all of a demand, even by 1, asking against it costs about as much as
+# asking at one depth, however many of its runs the span crosses.
+for count in 1 2000; do
+  compare 1.5 1 "var line = pile($count); demand = targets($count, 1, 3); long = List.filled_by(3, _ => line.add(Span(0, 4 * $count)))[0]; is_against = each(false, true); for _ in 0..5000 { _ = if is_against { line.is_spare_against(long, demand) } else { line.is_spare(long, 3) } }"
+done
+
 # This clears half of the spans. The length of a span or of the window costs nothing.
 compare 24 16 'count = each(2000, 32000); pile(count).clear(Span(count, 3 * count)).size'
 compare 1.1 1 'unit = each(1, 1000000000000); pile(2000, unit).clear(Span(2000 * unit, 6000 * unit)).size'
