@@ -137,13 +137,15 @@ The depths are kept in a trie with one branch for each position where the depth 
 
 A demand is a sorted list of runs, and making one sorts its stretches. A question against it finds the window's runs by binary search, and then follows a few paths for each of them and for each stretch that it finds. `trim` sorts the live spans, sweeps once over them and the demand, and withdraws those that it didn't keep. None of this depends on a length, or on the size of a required depth.
 
+Where the line is deeper all along a span than the greatest depth that the demand requires anywhere, `is_spare_against` costs the same as `is_spare`. **Elsewhere it also pays for each of the demand's runs under the span,** which is a few milliseconds for 200,000 runs. So one high peak in a demand, even far away, can make it slow to ask about many long spans.
+
 `clear` lists and sorts all the live spans, however small the window is, and then follows a few paths for each that it withdraws. The window's length costs nothing.
 
 A line gives memory back as its spans are withdrawn. Now and then an `add` or a `withdraw` resizes the table of spans, which visits them all, but adds only a constant to the average call.
 
 With a million spans at random places, `add`, `withdraw` and `deepest` took 3 to 4 µs, and the whole profile 0.2 s. With the spans in order, those three took 0.3 µs. The program that times them, test/scale.stet, peaked at about 360 MB.
 
-In test/large_demands.stet, making a demand of 200,000 stretches took up to 0.05 s, and listing the shortfalls of a million spans up to 0.2 s. Trimming them took about 0.5 s if they were added in order, and 3.5 s if they were at random places.
+In test/large_demands.stet, making a demand of 200,000 stretches took up to 0.05 s, and listing the shortfalls of a million spans up to 0.2 s. Trimming them took about 0.5 s if they were added in order, and 3.5 s if they were at random places. Asking `is_spare_against` about each of a million long spans, all but four of them where the line was deeper than the whole demand, took 0.1 s.
 
 In test/large_clears.stet, clearing half of a million spans took about 0.1 s if they were added in order, and 2 s if they were at random places. Clearing a window that had none of them took 0.02 s.
 
@@ -172,6 +174,7 @@ For any spans, windows and order of calls:
 | `depth_at` | h |
 | `add`, `withdraw` | 2h + 1 |
 | `is_spare` | 3h |
+| `is_spare_against`, where the line is deeper all along the span than any of the demand | 3h |
 | `next_thin` | 6h |
 | `deepest` | 8h |
 | `covered_length(1)` | 2h |
@@ -196,7 +199,7 @@ A span whose ends are the wrong way round, or a negative required depth, stops t
 - The default arguments, and printing a Span or a `NotLive`.
 - That the stack is enough for a trie of the greatest height.
 - The work that the table of branches leaves out, and a line's memory in bytes. test/growth.sh checks that work and memory for each span stay about the same with 16 times as many spans, and that adding, sparing and clearing far longer ones costs no more. tests/memory.tests checks that a line holds at most 1 KB plus 600 bytes for each live span, however many it had before. If it has had pins, that's 950 bytes for each.
-- The cost of making a demand, asking about one, and trimming. test/growth.sh checks how it grows, and that a small question doesn't read the whole line or demand.
+- The cost of making a demand, asking about one, and trimming, apart from the one row in the table of branches. test/growth.sh checks how it grows, that a small question doesn't read the whole line or demand, and that in that row's case `is_spare_against` does about as much work as `is_spare`.
 - That where several choices leave equally few spans, the one that `trim` makes doesn't depend on spans that have gone, or on how the demand was written.
 - That a path has about log₂ n branches if the ends are spread out.
 - Real time. test/scale.stet, test/large_demands.stet and test/large_clears.stet fail if a call is far too slow, but the figures under Cost were measured by hand.

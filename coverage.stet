@@ -557,6 +557,8 @@ pub fn Line.is_spare_against(self, handle: Handle, demand: Demand) -> Bool fails
   }
 
   span = @get(handle) else fail NotLive {}
+  if @depths.is_all_above(demand.greatest_depth(), span) { return true }
+
   needs = demand.profile(span)
   proof spans.runs_leave_no_gap(needs, span)
   needs.all(need => @depths.is_all_above(need.depth, need.span))

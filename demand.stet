@@ -4,9 +4,10 @@ import ./span as spans { Run, Span, append_run, depth_in, fill_window, whole_lin
 
 // The runs fill the whole line, and are as long as possible. So two demands with the same depths
 // have the same runs, whatever stretches they were made from.
-pub type Demand { runs: List<Run> }
+pub type Demand { runs: List<Run>, deepest: Run }
   claim fill_window(@runs, 0, whole_line)
   claim every run in @runs { run.depth >= 0 }
+  claim @runs.has(@deepest) and every run in @runs { run.depth <= @deepest.depth }
 
 // What a demand means. The claims about it are all in terms of this.
 pub spec fn Demand.required(self, position: Int) -> Int { depth_in(@runs, position) }
@@ -30,7 +31,9 @@ pub fn Demand.new(stretches: [Run]) -> Demand {
 
   var in_order = copy stretches
   in_order.sort_by_int(stretch => stretch.span.start)
-  Demand { runs: greatest_depths(in_order) }
+  runs = greatest_depths(in_order)
+  deepest = runs.max_by(run => run.depth) else never
+  Demand { runs, deepest }
 }
 
 // Sweeps along the line, over stretches that are in the order of their starts.
@@ -106,6 +109,16 @@ pub fn Demand.profile(self, window: Span = whole_line) -> List<Run> {
     span: Span(max(run.span.start, window.start), min(run.span.end, window.end)),
     depth: run.depth,
   })
+}
+
+// The greatest depth that's required anywhere.
+internal fn Demand.greatest_depth(self) -> Int {
+  claim every position: Int { @required(position) <= result }
+  claim @required(@deepest.span.start) == result
+
+  proof spans.runs_give_their_depths(@runs, whole_line)
+  proof spans.runs_leave_no_gap(@runs, whole_line)
+  @deepest.depth
 }
 
 // The whole run that contains a position.

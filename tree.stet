@@ -284,11 +284,12 @@ fn Tree.find_or_end(self, side: Side, level: Int, window: Span, base: Int) -> In
 
   if window.is_empty() { return window.end }
   summary = @summary()
-  if not side.has(base + summary.lowest, level) and not side.has(base + summary.highest, level) {
-    return window.end
-  }
+  has_lowest = side.has(base + summary.lowest, level)
+  has_highest = side.has(base + summary.highest, level)
+  if not has_lowest and not has_highest { return window.end }
+  if has_lowest and has_highest { return window.start }
 
-  :branch(branch) = self else return window.start
+  :branch(branch) = self else never  // A leaf has only one depth, so it was answered above.
   (before, after) = branch.divide(window)
 
   // A subtree that has such a depth, and is wholly in the window, isn't searched in vain.
