@@ -9,8 +9,10 @@
 ## Rules that must always hold
 1. The depth at a position is the number of live spans that contain it.
 2. Spans that merely touch don't overlap, and leave no gap between them.
-3. Withdrawing a span exactly undoes adding it, and its handle never withdraws anything again. On no
-   line does a handle find a span with other ends than its own.
+3. Withdrawing a span exactly undoes adding it, and its handle never withdraws anything from that
+   line again. The promise is about one line, and each copy is a line of its own, which knows only
+   what happened before it was made. On no line does a handle find a span with other ends than its
+   own.
 4. A span is called spare only if every position in it keeps the required depth without it.
 5. Every report agrees with the depths: no thin position is missed, and none is counted twice.
 6. Time and memory depend on the number of live spans, and not on their lengths or on those that

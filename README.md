@@ -83,6 +83,7 @@ fn main() {
 - A pin changes no depth or report, so a pinned span may still be called spare. A copy of a line takes the pins along, and then has its own.
 - Apart from `get`, each call that takes a handle fails with `NotLive` if the handle's span isn't on the line, as when it has been withdrawn.
 - A handle is for the line that made it, and later copies. It holds its span's ends, and how many spans that line had been given before. So another line refuses it, unless that line was given the same span in the same turn. Then the two handles are equal, even as a Map's keys.
+- Each copy is a line of its own. **If you go back to a copy, throw away every handle given out since that copy was made,** even those that you've withdrawn. The copy can give out an equal handle, and then the old one would withdraw the new span, pinned or not. A handle that was withdrawn before the copy was made fails on both lines.
 
 ## Sending and saving as JSON
 A Span is written as `{"start":17,"end":18}`, and a Run as `{"span":{"start":17,"end":18},"depth":1}`, alone or inside your own records. Reading a span whose ends are reversed, missing or not integers fails with a `json.Error`. A run's negative depth is read as it is, and `Demand` panics at it, so check the depths of runs from outside. JavaScript's `JSON.parse` rounds ends beyond 2⁵³, such as those of `whole_line`, so give `profile` a window before you send its runs there.
@@ -186,7 +187,7 @@ For any spans, windows and order of calls:
 | `clear` | 129 for each span that it withdraws, which is 2h + 1 at the greatest h |
 
 ### Where the proofs stop
-- The rules about handles don't keep two lines apart. If both were given the same span in the same turn, either handle withdraws it from either line, even if it's pinned. The same goes for a line that's restored from an earlier copy, which can give out a withdrawn handle again.
+- The rules about handles don't keep two lines apart. If both were given the same span in the same turn, either handle withdraws it from either line, even if it's pinned. A line and its copy are two lines.
 - They assume that memory and the stack don't run out, and that a line is given fewer than 2⁶³ spans in its life. `stet add` reports 7 unproved guards for this: one is on that count, and six are on the stack, in recursions that go no deeper than the trie.
 - The table counts only branches, so it isn't a limit on time. Other work, such as a copy, a sort or a lookup in a Map, isn't counted, and `clear` reads every live span even if it withdraws none. A branch counts when the code calls one of three functions to choose a side there (proofs/costs.stet).
 

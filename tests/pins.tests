@@ -59,3 +59,28 @@ test "a handle from elsewhere doesn't pin or unpin an unrelated span" {
   expect line.is_pinned(foreign) fails NotLive {}
   expect line.is_pinned(own)
 }
+
+test "a handle that was withdrawn before a copy was made fails on both lines" {
+  var original = Line()
+  gone = original.add(Span(9, 17))
+  _ = original.withdraw(gone)
+  var lines = [copy original, original]
+  for edit line in lines {
+    shift = line.add(Span(9, 17))
+    line.pin(shift)
+    expect line.withdraw(gone) fails NotLive {}
+    expect line.handles() == [shift] and line.is_pinned(shift)
+  }
+}
+
+test "a copy is a line of its own, and knows nothing of handles given out since it was made" {
+  var line = Line()
+  saved = copy line
+  stale = line.add(Span(9, 17))
+  _ = line.withdraw(stale)
+  line = saved
+  shift = line.add(Span(9, 17))
+  line.pin(shift)
+  expect shift == stale
+  expect line.withdraw(stale) == Span(9, 17)
+}
