@@ -1,10 +1,7 @@
 # Notes
 
 ## Open questions
-- **Should clearing a window take the pinned spans inside it?** Its ticket says that it withdraws the
-  spans inside, and doesn't mention pins, but rule 9 has to hold. So a pinned span stays, with its
-  pin, and its handle isn't returned: a promised shift survives a closed day until it's unpinned or
-  withdrawn by its handle. To take it too, rule 9 would need an exception.
+None.
 
 ## Rules that must always hold
 1. The depth at a position is the number of live spans that contain it.

@@ -132,6 +132,8 @@ fn main() {
 ```
 
 ## Cost
+**The times here are for native builds only.** A program that's built as JavaScript can be far slower: a clear that took under 3 s natively took 57 s as a script.
+
 The depths are kept in a trie with one branch for each position where the depth changes, so a span's length costs nothing. A path has about log₂ n branches if the ends are spread out, and never more than 64.
 
 `add`, `withdraw`, `depth_at`, `deepest`, `next_thin`, `is_spare` and `covered_length(1)` each follow a few paths. At a greater depth, `covered_length` follows up to one for each place where the profile crosses that depth, and at worst reads the window's whole trie. Listing stretches or runs takes up to a few paths for each, and `individually_spare` and `withdraw_spares` visit every span.
