@@ -117,7 +117,6 @@ internal fn Demand.greatest_depth(self) -> Int {
   claim @required(@deepest.span.start) == result
 
   proof spans.runs_give_their_depths(@runs, whole_line)
-  proof spans.runs_leave_no_gap(@runs, whole_line)
   @deepest.depth
 }
 
