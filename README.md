@@ -140,7 +140,7 @@ The depths are kept in a trie with one branch for each position where the depth 
 
 A demand is a sorted list of runs, and making one sorts its stretches. A question against it finds the window's runs by binary search, and then follows a few paths for each of them and for each stretch that it finds. `trim` sorts the live spans, sweeps once over them and the demand, and withdraws those that it didn't keep. None of this depends on a length, or on the size of a required depth.
 
-Where the line is deeper all along a span than the greatest depth that the demand requires anywhere, `is_spare_against` costs the same as `is_spare`. **Elsewhere it also pays for each of the demand's runs under the span,** which is a few milliseconds for 200,000 runs. So one high peak in a demand, even far away, can make it slow to ask about many long spans.
+Where the line is deeper all along a span than the greatest depth that the demand requires anywhere, `is_spare_against` costs about as much as `is_spare`. **Elsewhere it also pays for each of the demand's runs under the span,** which is a few milliseconds for 200,000 runs. So one high peak in a demand, even far away, can make it slow to ask about many long spans.
 
 `clear` lists and sorts all the live spans, however small the window is, and then follows a few paths for each that it withdraws. The window's length costs nothing.
 
@@ -148,7 +148,7 @@ A line gives memory back as its spans are withdrawn. Now and then an `add` or a 
 
 With a million spans at random places, `add`, `withdraw` and `deepest` took 3 to 4 µs, and the whole profile 0.2 s. With the spans in order, those three took 0.3 µs. The program that times them, test/scale.stet, peaked at about 360 MB.
 
-In test/large_demands.stet, making a demand of 200,000 stretches took up to 0.05 s, and listing the shortfalls of a million spans up to 0.2 s. Trimming them took about 0.5 s if they were added in order, and 3.5 s if they were at random places. Asking `is_spare_against` about each of a million long spans, all but four of them where the line was deeper than the whole demand, took 0.1 s.
+In test/large_demands.stet, making a demand of 200,000 stretches took up to 0.05 s, and listing the shortfalls of a million spans up to 0.2 s. Trimming them took about 0.5 s if they were added in order, and 3.5 s if they were at random places. Asking `is_spare_against` about each of a million long spans, all but four of them where the line was deeper than the whole demand, took 0.3 s in all.
 
 In test/large_clears.stet, clearing half of a million spans took about 0.1 s if they were added in order, and 2 s if they were at random places. Clearing a window that had none of them took 0.02 s.
 
