@@ -197,7 +197,7 @@ For any spans, windows and order of calls:
 A span whose ends are the wrong way round, or a negative required depth, stops the caller with a panic. Tests try reversed spans, and a negative depth in every call that takes one and in a demand's stretches.
 
 ### Only tested
-- That a program that adds the package can be proved and released. test/release.sh does both in new projects, for the rota and JSON examples above and for a program that makes every call.
+- That a program that adds the package can be proved and released. test/install.sh does both for a program that makes every call, and slow/release.sh, which is run by hand, for the rota and JSON examples above.
 - The names and order of the fields in JSON, that ends which are missing or not integers are refused, and that handles, demands and lines can't be written.
 - The default arguments, and printing a Span or a `NotLive`.
 - That the stack is enough for a trie of the greatest height.
