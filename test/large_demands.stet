@@ -3,6 +3,7 @@
 
 import coverage { Demand, Line, Run, Span }
 import random
+import /tests/helpers { line_of, run }
 
 const span_count = 1_000_000
 const stretch_count = 200_000
@@ -26,14 +27,11 @@ fn timed<T>(call: Str, work: fn() -> T) -> T fails TooSlow {
   answer
 }
 
-fn run(start: Int, end: Int, depth: Int) -> Run { Run { span: Span(start, end), depth } }
-
 data Outcome { shortfalls: List<Run>, left: List<Span> }
 
 fn exercise(name: Str, spans: [Span], stretches: [Run]) -> Outcome {
   Console.print(name)
-  var line = Line()
-  for span in spans { _ = line.add(span) }
+  var line = line_of(spans)
   demand = timed("Demand", () => Demand(stretches))
   shortfalls = timed("shortfalls", () => line.shortfalls(demand))
   gone = timed("trim", () => line.trim(demand))

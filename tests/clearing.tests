@@ -1,8 +1,7 @@
 // Worked examples of clearing a window.
 
 import coverage { Demand, Line, NotLive, Run, Span, whole_line }
-
-fn run(start: Int, end: Int, depth: Int) -> Run { Run { span: Span(start, end), depth } }
+import ./helpers { run }
 
 test "clearing takes the spans inside a window, and leaves whole those that reach outside" {
   var line = Line()

@@ -1,14 +1,7 @@
 // Worked examples of demands, and of what a line does with them.
 
 import coverage { Demand, Line, NotLive, Run, Span, whole_line }
-
-fn run(start: Int, end: Int, depth: Int) -> Run { Run { span: Span(start, end), depth } }
-
-fn line_of(ends: [(Int, Int)]) -> Line {
-  var line = Line()
-  for (start, end) in ends { _ = line.add(Span(start, end)) }
-  line
-}
+import ./helpers { desk_demand, desk_rota, line_of, run }
 
 fn busy_at_noon() -> Demand { Demand([run(8, 18, 1), run(11, 14, 3), run(13, 16, 2)]) }
 
@@ -23,12 +16,12 @@ test "a demand with no stretches, or only empty ones, is 0 everywhere" {
 }
 
 test "a line's profile makes a demand that reads back the same" {
-  profile = line_of([(0, 4), (2, 6), (9, 12)]).profile()
+  profile = line_of([Span(0, 4), Span(2, 6), Span(9, 12)]).profile()
   expect Demand(profile).profile() == profile
 }
 
 test "shortfalls say where and by how much, and are cut at the window's edges" {
-  line = line_of([(8, 12), (10, 13), (12, 17)])
+  line = line_of([Span(8, 12), Span(10, 13), Span(12, 17)])
   expect line.shortfalls(busy_at_noon())
     == [run(11, 13, 1), run(13, 14, 2), run(14, 16, 1), run(17, 18, 1)]
   expect line.shortfalls(busy_at_noon(), Span(12, 15))
@@ -36,7 +29,7 @@ test "shortfalls say where and by how much, and are cut at the window's edges" {
 }
 
 test "a shortfall goes on where the depth and the demand change together" {
-  expect line_of([(5, 10)]).shortfalls(Demand([run(0, 5, 1), run(5, 10, 2)])) == [run(0, 10, 1)]
+  expect line_of([Span(5, 10)]).shortfalls(Demand([run(0, 5, 1), run(5, 10, 2)])) == [run(0, 10, 1)]
 }
 
 test "a bare line falls short of the greatest demand by all of it" {
@@ -45,7 +38,7 @@ test "a bare line falls short of the greatest demand by all of it" {
 }
 
 test "a span is judged by each position's own required depth" {
-  line = line_of([(0, 10), (0, 5)])
+  line = line_of([Span(0, 10), Span(0, 5)])
   long = line.handles()[0]
   light = Demand([run(0, 4, 1)])
   expect line.is_spare_against(long, light) and line.exposed_against(long, light).is_empty()
@@ -55,7 +48,7 @@ test "a span is judged by each position's own required depth" {
 }
 
 test "a span that isn't live can't be asked about against a demand" {
-  var line = line_of([(0, 10), (0, 10)])
+  var line = line_of([Span(0, 10), Span(0, 10)])
   gone = line.handles()[0]
   _ = line.withdraw(gone)
   expect line.is_spare_against(gone, busy_at_noon()) fails NotLive {}
@@ -72,7 +65,7 @@ fn trimmed(take line: Line, demand: Demand, pins: [Int] = []) -> List<Int> {
 }
 
 test "one long span stays in place of many short ones" {
-  var line = line_of([(8, 16)] + List.filled_by(8, i => (8 + i, 9 + i)))
+  var line = line_of([Span(8, 16)] + List.filled_by(8, i => Span(8 + i, 9 + i)))
   handles = line.handles()
   expect line.trim(everywhere(1)) == handles[1..]
   expect line.handles() == handles[..1]
@@ -80,7 +73,7 @@ test "one long span stays in place of many short ones" {
 }
 
 test "pinned spans stay, and count toward the demand" {
-  line = line_of([(0, 10), (0, 6), (6, 10)])
+  line = line_of([Span(0, 10), Span(0, 6), Span(6, 10)])
   expect trimmed(line, everywhere(1)) == [1, 2]
   expect trimmed(line, everywhere(1), [1, 2]) == [0]
   expect trimmed(line, Demand([]), [1]) == [0, 2]
@@ -90,7 +83,7 @@ test "pinned spans stay, and count toward the demand" {
 }
 
 test "a position that's already short keeps all the depth it had" {
-  var line = line_of([(0, 5), (2, 6), (4, 10), (6, 9), (20, 30), (7, 7)])
+  var line = line_of([Span(0, 5), Span(2, 6), Span(4, 10), Span(6, 9), Span(20, 30), Span(7, 7)])
   expect trimmed(line, everywhere(Int.max_value())) == [5]
 
   handles = line.handles()
@@ -101,7 +94,7 @@ test "a position that's already short keeps all the depth it had" {
 }
 
 test "of unpinned spans with the same ends, older ones go first" {
-  var line = line_of([(0, 10), (0, 10), (0, 10)])
+  var line = line_of([Span(0, 10), Span(0, 10), Span(0, 10)])
   expect trimmed(line, everywhere(1)) == [0, 1]
 
   oldest = line.handles()[0]
@@ -115,13 +108,13 @@ test "of unpinned spans with the same ends, older ones go first" {
 
 test "an empty span stays only if it's pinned, even at an end of the line" {
   at = each(whole_line.start, 7, whole_line.end)
-  expect trimmed(line_of([(at, at), (at, at)]), everywhere(1), [0]) == [1]
+  expect trimmed(line_of([Span(at, at), Span(at, at)]), everywhere(1), [0]) == [1]
 }
 
 test "the README's rota keeps a promised shift that would otherwise go" {
-  rota = line_of([(8, 14), (11, 13), (8, 11), (13, 17), (11, 15)])
-  demand = Demand([run(8, 18, 1), run(11, 14, 2)])
-  expect rota.shortfalls(demand) == [run(17, 18, 1)]
-  expect trimmed(rota, demand, [1]) == [2, 4]
-  expect trimmed(rota, demand) == [1, 2]
+  var rota = desk_rota()
+  expect rota.shortfalls(desk_demand()) == [run(17, 18, 1)]
+  expect trimmed(rota, desk_demand()) == [2, 4]
+  rota.unpin(rota.handles()[1])
+  expect trimmed(rota, desk_demand()) == [1, 2]
 }

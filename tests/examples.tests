@@ -1,15 +1,10 @@
 // Worked examples, which see the package as its users do.
 
 import coverage { Line, NotLive, Run, Span, whole_line }
+import ./helpers { line_of, run }
 
 const lowest = Int.min_value()
 const highest = Int.max_value()
-
-fn line_of(spans: [Span]) -> Line {
-  var line = Line()
-  for span in spans { _ = line.add(span) }
-  line
-}
 
 test "depth counts the spans over a position" {
   line = line_of([Span(0, 4), Span(2, 6), Span(2, 3)])
@@ -78,8 +73,6 @@ test "lines that are given the same span in the same turn share its handle" {
   var monday = Line(), tuesday = Line()
   expect monday.add(Span(8, 16)) == tuesday.add(Span(8, 16))
 }
-
-fn run(start: Int, end: Int, depth: Int) -> Run { Run { span: Span(start, end), depth } }
 
 test "a profile fills its window, and has no break where spans touch" {
   line = line_of([Span(0, 5), Span(5, 9), Span(7, 8), Span(12, 20)])

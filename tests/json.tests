@@ -2,20 +2,7 @@
 
 import coverage { Demand, Line, Run, Span, whole_line }
 import json { Json }
-
-fn run(start: Int, end: Int, depth: Int) -> Run { Run { span: Span(start, end), depth } }
-
-fn desk_demand() -> Demand { Demand([run(8, 18, 1), run(11, 14, 2)]) }
-
-fn desk_rota() -> Line {
-  var rota = Line()
-  for span in [Span(8, 14), Span(11, 13), Span(8, 11), Span(13, 17), Span(11, 15)] {
-    _ = rota.add(span)
-  }
-
-  rota.pin(rota.handles()[1])
-  rota
-}
+import ./helpers { desk_demand, desk_rota }
 
 test "shortfalls are written as spans with depths, and read back equal" {
   shortfalls = desk_rota().shortfalls(desk_demand())
