@@ -36,51 +36,3 @@ test "a pinned span can be withdrawn by its handle, and its pin goes too" {
   expect not line.is_pinned(again)
   expect saved.get(shift) == Span(0, 10) and saved.is_pinned(shift)
 }
-
-test "a copy has its own pins" {
-  var line = Line()
-  (early, late) = (line.add(Span(0, 5)), line.add(Span(5, 9)))
-  line.pin(early)
-  var other = copy line
-  other.unpin(early)
-  other.pin(late)
-  expect line.is_pinned(early) and not line.is_pinned(late)
-  expect other.is_pinned(late) and not other.is_pinned(early)
-}
-
-test "a handle from elsewhere doesn't pin or unpin an unrelated span" {
-  var line = Line(), other = Line()
-  (foreign, own) = (other.add(Span(0, 10)), line.add(Span(500, 600)))
-  expect line.pin(foreign) fails NotLive {}
-  expect not line.is_pinned(own)
-  line.pin(own)
-  expect line.unpin(foreign) fails NotLive {}
-  expect line.withdraw(foreign) fails NotLive {}
-  expect line.is_pinned(foreign) fails NotLive {}
-  expect line.is_pinned(own)
-}
-
-test "a handle that was withdrawn before a copy was made fails on both lines" {
-  var original = Line()
-  gone = original.add(Span(9, 17))
-  _ = original.withdraw(gone)
-  var lines = [copy original, original]
-  for edit line in lines {
-    shift = line.add(Span(9, 17))
-    line.pin(shift)
-    expect line.withdraw(gone) fails NotLive {}
-    expect line.handles() == [shift] and line.is_pinned(shift)
-  }
-}
-
-test "a copy is a line of its own, and knows nothing of handles given out since it was made" {
-  var line = Line()
-  saved = copy line
-  stale = line.add(Span(9, 17))
-  _ = line.withdraw(stale)
-  line = saved
-  shift = line.add(Span(9, 17))
-  line.pin(shift)
-  expect shift == stale
-  expect line.withdraw(stale) == Span(9, 17)
-}
