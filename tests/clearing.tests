@@ -72,3 +72,17 @@ test "clearing passes over a pinned span until it's unpinned" {
   line.unpin(promised)
   expect line.clear(Span(10, 20)) == [promised]
 }
+
+test "the few spans that outlast a large clearing keep their order and their pins" {
+  var line = Line()
+  added = List.filled_by(1000, i => line.add(Span(i, i + 10)))
+  line.pin(added[900])
+  line.pin(added[100])
+  expect line.clear(whole_line) == added[..100] + added[101..900] + added[901..]
+
+  newest = line.add(Span(0, 10))
+  expect line.handles() == [added[100], added[900], newest]
+  expect line.handles().map(handle => line.is_pinned(handle)) == [true, true, false]
+  expect line.covered_length() == 30
+  expect line.withdraw(added[0]) fails NotLive {}
+}

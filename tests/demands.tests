@@ -54,3 +54,23 @@ test "a span that isn't live can't be asked about against a demand" {
   expect line.is_spare_against(gone, busy_at_noon()) fails NotLive {}
   expect line.exposed_against(gone, busy_at_noon()) fails NotLive {}
 }
+
+test "a peak in the demand that only touches a span doesn't need it" {
+  var line = line_of([Span(0, 10), Span(0, 10)])
+  older = line.handles()[0]
+  demand = Demand([run(0, 10, 1), run(10, 11, 50)])
+  expect line.is_spare_against(older, demand) and line.exposed_against(older, demand).is_empty()
+  expect line.shortfalls(demand) == [run(10, 11, 50)]
+  expect line.shortfalls(demand, each(Span(0, 10), Span(10, 10))).is_empty()
+  expect line.trim(demand) == [older]
+}
+
+test "a peak in the demand over a span's last position needs it" {
+  var line = line_of([Span(0, 10), Span(0, 10)])
+  older = line.handles()[0]
+  demand = Demand([run(0, 10, 1), run(9, 11, 50)])
+  expect not line.is_spare_against(older, demand)
+  expect line.exposed_against(older, demand) == [Span(9, 10)]
+  expect line.shortfalls(demand) == [run(9, 10, 48), run(10, 11, 50)]
+  expect line.trim(demand).is_empty()
+}

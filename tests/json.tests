@@ -39,6 +39,20 @@ test "reading fails if a span's ends are reversed, missing or not integers" {
   expect json.decode<Run>(`{"depth":1,"span":` + text + `}`) fails json.Error { .. }
 }
 
+test "a span is read with its fields in any order, a 1.0 for 1, or an unknown field" {
+  text = each(`{"end":3,"start":1}`, `{"start":1.0,"end":3}`, `{"start":1,"name":"Ann","end":3}`)
+  span = json.decode<Span>(text)
+  expect span == Span(1, 3)
+  expect json.encode(span) == `{"start":1,"end":3}`
+}
+
+test "reading fails at an exponent, a span that's a list, or a run that lacks a field" {
+  expect json.decode<Span>(`{"start":1,"end":1e2}`) fails json.Error { .. }
+  expect json.decode<Span>(`[1,3]`) fails json.Error { .. }
+  expect json.decode<Run>(`{"span":{"start":1,"end":3}}`) fails json.Error { .. }
+  expect json.decode<Run>(`{"depth":1}`) fails json.Error { .. }
+}
+
 test "any two integers read as a span just when they're in order" (a: Int, b: Int) {
   (start, end) = each((a, b), (b, a), (a, a))
   text = json.object().put("start", start).put("end", end).finish()

@@ -1,7 +1,7 @@
 // Worked examples of sparing spans at one required depth.
 
-import coverage { Line, NotLive, Span }
-import ./helpers { line_of }
+import coverage { Demand, Line, NotLive, Span }
+import ./helpers { line_of, run }
 
 test "a withdrawal would expose what the other spans don't cover well enough" {
   var line = line_of([Span(2, 4), Span(3, 5), Span(8, 12)])
@@ -35,4 +35,15 @@ test "twins are each spare, but only the older is withdrawn" {
   expect line.handles() == [newer] and line.covered_length() == 10
   expect line.is_spare(older, 1) fails NotLive {}
   expect line.exposed_by(older, 1) fails NotLive {}
+}
+
+test "an empty span is spare even at the greatest required depth" {
+  var line = line_of([Span(0, 10)])
+  empty = line.add(Span(5, 5))
+  required = Int.max_value()
+  demand = Demand([run(0, 10, required)])
+  expect line.is_spare(empty, required) and line.exposed_by(empty, required).is_empty()
+  expect line.is_spare_against(empty, demand) and line.exposed_against(empty, demand).is_empty()
+  expect line.individually_spare(required) == [empty]
+  expect line.withdraw_spares(required) == [empty]
 }

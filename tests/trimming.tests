@@ -66,3 +66,20 @@ test "the README's rota keeps a promised shift that would otherwise go" {
   rota.unpin(rota.handles()[1])
   expect trimmed(rota, desk_demand()) == [1, 2]
 }
+
+test "the span that ends last stays, and then the shorter, even if it's older" {
+  demand = Demand([run(0, 10, 1)])
+  expect trimmed(line_of([Span(0, 6), Span(5, 10), Span(3, 12)]), demand) == [1]
+  expect trimmed(line_of([Span(0, 6), Span(5, 10), Span(3, 10)]), demand) == [2]
+}
+
+test "trimming a copy leaves one span, where withdrawing the spares leaves eight" {
+  var line = line_of([Span(8, 16)] + List.filled_by(8, i => Span(8 + i, 9 + i)))
+  handles = line.handles()
+  demand = Demand([run(8, 16, 1)])
+  var trial = copy line
+  expect trial.trim(demand) == handles[1..]
+  expect line.span_count() == 9
+  expect line.withdraw_spares(1) == handles[..1]
+  expect line.trim(demand).is_empty()
+}
