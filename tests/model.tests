@@ -40,8 +40,45 @@ fn Model.depth_at(self, position: Int) -> Int {
   @live.count(((_, span)) => span.start <= position < span.end)
 }
 
-// A u8 picks among all the handles so far, whether or not they're still live.
-type Change = add(Mark, Mark) | withdraw(u8) | pin(u8) | unpin(u8)
+fn Model.without(self, handle: Handle) -> Model {
+  Model { ..self, live: @live.filter(entry => entry.0 != handle) }
+}
+
+// These three make a call on both the line and the model, and check how the line's call ends.
+fn Model.check_withdraw(edit self, edit line: Line, handle: Handle) {
+  if @live.find_where(entry => entry.0 == handle) is some(index) {
+    expect line.withdraw(handle) == @live.remove(index).1
+  } else {
+    expect line.withdraw(handle) fails NotLive {}
+  }
+}
+
+fn Model.check_pin(edit self, edit line: Line, handle: Handle) {
+  if @has(handle) {
+    expect line.pin(handle) succeeds
+    @pins.push(handle)
+  } else {
+    expect line.pin(handle) fails NotLive {}
+  }
+}
+
+fn Model.check_unpin(edit self, edit line: Line, handle: Handle) {
+  if @has(handle) {
+    expect line.unpin(handle) succeeds
+    @pins.retain(pinned => pinned != handle)
+  } else {
+    expect line.unpin(handle) fails NotLive {}
+  }
+}
+
+// Chooses among all the handles so far, whether or not they're still live.
+type Pick = u8
+
+fn picked(issued: [Handle], pick: Pick) -> Handle? {
+  if issued.is_empty() { none } else { issued[Int(pick) % issued.size] }
+}
+
+type Change = add(Mark, Mark) | withdraw(Pick) | pin(Pick) | unpin(Pick)
 
 // The line starts with a pile of spans, since changes alone would leave it nearly empty.
 type History { spacing: Spacing, pile: List<(Mark, Mark)>, changes: List<Change> }
@@ -56,31 +93,12 @@ fn History.replay(self) -> (Line, Model) {
         issued.push(handle)
         model.live.push((handle, model.span(a, b)))
       }
-      :withdraw(pick) => if not issued.is_empty() {
-        handle = issued[Int(pick) % issued.size]
-        if model.live.find_where(entry => entry.0 == handle) is some(index) {
-          expect line.withdraw(handle) == model.live.remove(index).1
-        } else {
-          expect line.withdraw(handle) fails NotLive {}
-        }
+      :withdraw(pick) => if picked(issued, pick) is some(handle) {
+        model.check_withdraw(edit line, handle)
       }
-      :pin(pick) => if not issued.is_empty() {
-        handle = issued[Int(pick) % issued.size]
-        if model.has(handle) {
-          expect line.pin(handle) succeeds
-          model.pins.push(handle)
-        } else {
-          expect line.pin(handle) fails NotLive {}
-        }
-      }
-      :unpin(pick) => if not issued.is_empty() {
-        handle = issued[Int(pick) % issued.size]
-        if model.has(handle) {
-          expect line.unpin(handle) succeeds
-          model.pins.retain(pinned => pinned != handle)
-        } else {
-          expect line.unpin(handle) fails NotLive {}
-        }
+      :pin(pick) => if picked(issued, pick) is some(handle) { model.check_pin(edit line, handle) }
+      :unpin(pick) => if picked(issued, pick) is some(handle) {
+        model.check_unpin(edit line, handle)
       }
     }
   }
@@ -195,8 +213,7 @@ test "every window's deepest run matches the model" (history: History) {
 
 // Really takes the span away, and looks at what's left.
 fn Model.exposed_by(self, handle: Handle, span: Span, required: Int) -> List<Span> {
-  without = Model { marks: @marks, live: @live.filter(entry => entry.0 != handle) }
-  thin_stretches(without.cells(span), required)
+  thin_stretches(@without(handle).cells(span), required)
 }
 
 test "what each withdrawal would expose matches the model" (history: History) {
@@ -217,7 +234,7 @@ test "what each withdrawal would expose matches the model" (history: History) {
 test "withdrawing the spares matches the model, and makes nothing thin" (history: History) {
   (line, model) = history.replay()
   for required in model.depths_to_try() {
-    var trimmed = copy line, left = copy model, withdrawn = List<Handle>()
+    var spared = copy line, left = copy model, withdrawn = List<Handle>()
     for (handle, span) in model.live {
       if not model.pins.has(handle) and left.exposed_by(handle, span, required).is_empty() {
         left.live.retain(entry => entry.0 != handle)
@@ -225,11 +242,11 @@ test "withdrawing the spares matches the model, and makes nothing thin" (history
       }
     }
 
-    expect trimmed.withdraw_spares(required) == withdrawn
-    expect trimmed.individually_spare(required).all(handle => model.pins.has(handle))
+    expect spared.withdraw_spares(required) == withdrawn
+    expect spared.individually_spare(required).all(handle => model.pins.has(handle))
     for mark in model.marks {
-      expect trimmed.depth_at(mark) == left.depth_at(mark)
-      expect trimmed.depth_at(mark) >= min(required, model.depth_at(mark))
+      expect spared.depth_at(mark) == left.depth_at(mark)
+      expect spared.depth_at(mark) >= min(required, model.depth_at(mark))
     }
   }
 }
@@ -307,26 +324,30 @@ test "what's exposed against a demand matches the model" (history: History, need
   stretches = model.stretches(needs)
   demand = Demand(stretches)
   for (handle, span) in model.live {
-    without = Model { marks: model.marks, live: model.live.filter(entry => entry.0 != handle) }
-    short = without.short_cells(stretches, span)
+    short = model.without(handle).short_cells(stretches, span)
     exposed = merged(short.map(cell => Run { ..cell, depth: 0 })).map(run => run.span)
     expect line.exposed_against(handle, demand) == exposed
     expect line.is_spare_against(handle, demand) == exposed.is_empty()
   }
 }
 
+// Just one of six draws pins a shift, so that most are free to go. A Bool would pin half of them.
+type PinDraw = Int where 0 <= it <= 5
+type Shift { from: Mark, to: Mark, pin_draw: PinDraw }
+
+fn Shift.is_pinned(self) -> Bool { @pin_draw == 1 }
+
 // So few spans that every choice among them can be tried.
-type Shift { from: Mark, to: Mark, pin: Level }
 type Rota = List<Shift> where it.size <= 9
 
-// Adds the shifts to a line, and pins those whose `pin` is 1, so that most are free to go.
+// Adds the shifts to a line, with their pins, and returns the model of those shifts.
 fn staff(edit line: Line, spacing: Spacing, rota: [Shift]) -> Model {
   var model = Model { marks: spacing.marks() }
   for shift in rota {
     span = model.span(shift.from, shift.to)
     handle = line.add(span)
     model.live.push((handle, span))
-    if shift.pin == 1 {
+    if shift.is_pinned() {
       line.pin(handle)
       model.pins.push(handle)
     }
