@@ -66,9 +66,10 @@ fn main() {
 }
 END
 
-# A call that the package gains has to join that program.
-calls=$(sed -n 's/^pub fn [A-Za-z]*\.\([a-z_]*\)(.*/\1/p' \
-  "$package/coverage.stet" "$package/demand.stet" "$package/span.stet" | grep -vx new)
+# A call that the package gains has to join that program. This reads every file that the user was
+# given, except tree.stet, whose calls are only for the package itself.
+calls=$(find deps/local.coverage -name '*.stet' ! -name tree.stet \
+  -exec sed -n 's/^pub fn [A-Za-z]*\.\([a-z_]*\)(.*/\1/p' {} + | grep -vx new)
 for call in $calls; do
   grep -qF ".$call(" src/main.stet || { echo "No release calls $call."; exit 1; }
 done

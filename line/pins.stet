@@ -1,0 +1,44 @@
+// Pins, which keep a span from being spared, trimmed or cleared away.
+
+part of coverage
+
+spec fn Line.has_pinned(self, handle: Handle) -> Bool {
+  is_live(@live, handle) and @pinned.has(handle.serial)
+}
+
+// Keeps a span on the line until it's unpinned, or withdrawn by its own handle.
+pub fn Line.pin(edit self, handle: Handle) fails NotLive {
+  claim never panics
+  claim fails == (@get(handle) is none)
+  claim succeeds == @has_pinned(handle)
+  claim identical(self, Line { ..old self, pinned: @pinned })
+  claim every other: Handle {
+    other == handle or @has_pinned(other) == (old self).has_pinned(other)
+  }
+
+  if @get(handle) is none { fail NotLive {} }
+  @pinned.add(handle.serial)
+}
+
+// Takes away a span's pin, if it has one.
+pub fn Line.unpin(edit self, handle: Handle) fails NotLive {
+  claim never panics
+  claim fails == (@get(handle) is none)
+  claim not @has_pinned(handle)
+  claim identical(self, Line { ..old self, pinned: @pinned })
+  claim every other: Handle {
+    other == handle or @has_pinned(other) == (old self).has_pinned(other)
+  }
+
+  if @get(handle) is none { fail NotLive {} }
+  @pinned.swap_remove(handle.serial)
+}
+
+pub fn Line.is_pinned(self, handle: Handle) -> Bool fails NotLive {
+  claim never panics
+  claim fails == (@get(handle) is none)
+  claim if succeeds { result == @has_pinned(handle) }
+
+  if @get(handle) is none { fail NotLive {} }
+  @pinned.has(handle.serial)
+}
