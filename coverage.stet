@@ -68,17 +68,18 @@ pub type Line {
   }
   // A pinned span stays live and pinned, and no other gains a pin. The three calls that are left
   // out claim the same of every handle but the one that they're given.
-  claim every method except [pin, unpin, withdraw] {
-    every handle: Handle { @has_pinned(handle) == (old self).has_pinned(handle) }
-  }
+  claim every method except [pin, unpin, withdraw] { @has_same_pins(old self) }
 
 // What depth means. The calls' claims are all in terms of this.
 spec fn spans_over(live: SpansBySerial, position: Int) -> Int {
   live.values().count(span => span.start <= position < span.end)
 }
 
-// The number of branches on the tree's longest path, which is never more than 64.
+// The number of branches on the tree's longest path.
 spec fn Line.height(self) -> Int { @depths.height() }
+
+// A path has at most one branch for each bit of a position, as proofs/ends.stet shows.
+const max_height = 64
 
 pub fn Line.new() -> Line {
   claim never panics
@@ -87,12 +88,20 @@ pub fn Line.new() -> Line {
   Line { live: Map(), pinned: Set(), peak_size: 0, depths: Tree.new(), next_serial: 0 }
 }
 
+// What it means for a handle's span to be on a line.
 spec fn is_live(live: SpansBySerial, handle: Handle) -> Bool {
   live.get(handle.serial) == handle.span
 }
 
 spec fn Line.has_withdrawn(self, handle: Handle) -> Bool {
   handle.serial < @next_serial and not is_live(@live, handle)
+}
+
+// Whether no span has come or gone, unless it's this handle's.
+spec fn Line.has_same_spans_except(self, handle: Handle, was: Line) -> Bool {
+  every other: Handle {
+    other == handle or is_live(@live, other) == is_live(was.live, other)
+  }
 }
 
 // The number of live spans.
@@ -114,7 +123,7 @@ spec fn are_oldest_first(handles: [Handle]) -> Bool {
 // The handles of the live spans, oldest first.
 pub fn Line.handles(self) -> List<Handle> {
   claim never panics
-  claim every handle: Handle { result.has(handle) == (@get(handle) is not none) }
+  claim every handle: Handle { result.has(handle) == is_live(@live, handle) }
   claim are_oldest_first(result) and result.size == @span_count()
 
   var handles = @live.map((serial, span) => Handle { serial, span })
@@ -127,8 +136,8 @@ pub fn Line.add(edit self, span: Span) -> Handle {
   claim never panics except [count_up, "deep recursion"]
   claim result.serial == old @next_serial and @next_serial == result.serial + 1
   claim branches_entered() <= 2 * (old self).height() + 1
-  claim (old self).get(result) is none and @get(result) == span
-  claim every other: Handle { other == result or @get(other) == (old self).get(other) }
+  claim result.span == span and is_live(@live, result) and not is_live(old @live, result)
+  claim @has_same_spans_except(result, old self)
   claim every earlier, _ in old @live { earlier < result.serial }
 
   proof tree.depths_bound_summary(@depths, @live.size)
@@ -147,17 +156,15 @@ fn count_up(edit serial: Int) { serial += 1 }
 pub fn Line.withdraw(edit self, handle: Handle) -> Span fails NotLive {
   claim never panics except ["deep recursion"]
   claim branches_entered() <= 2 * (old self).height() + 1
-  claim fails == ((old self).get(handle) is none)
+  claim succeeds == is_live(old @live, handle)
   claim if succeeds {
-    (old self).get(handle) == result and @get(handle) is none
+    result == handle.span and not is_live(@live, handle)
   } else {
     identical(self, old self)
   }
 
-  claim every other: Handle { other == handle or @get(other) == (old self).get(other) }
-  claim every other: Handle {
-    other == handle or @has_pinned(other) == (old self).has_pinned(other)
-  }
+  claim @has_same_spans_except(handle, old self)
+  claim @has_same_pins_except(handle, old self)
 
   proof tree.depths_bound_summary(@depths, @live.size)
   span = @get(handle) else fail NotLive {}
@@ -198,20 +205,24 @@ spec fn newer_over(handles: [Handle], than: Handle, position: Int) -> Int {
   )
 }
 
+// A withdrawal can make the tree higher, by parting ends that touched. So a call that makes several
+// has to allow for the greatest height in each.
+const max_branches_to_withdraw = 2 * max_height + 1
+
 // Withdraws the spans that `trim` or `clear` has chosen.
 fn Line.withdraw_each(edit self, handles: [Handle]) {
   proved require handles.all_distinct(handle => handle.serial)
   proved require every handle in handles { is_live(@live, handle) and not @has_pinned(handle) }
-  claim branches_entered() <= (2 * 64 + 1) * handles.size
+  claim branches_entered() <= max_branches_to_withdraw * handles.size
   claim has_lost_only(@live, old @live, handles)
   claim every position: Int {
     spans_over(@live, position) == spans_over(old @live, position) - handles_over(handles, position)
   }
 
   for index, handle in handles {
-    invariant branches_entered() <= (2 * 64 + 1) * index
+    invariant branches_entered() <= max_branches_to_withdraw * index
     invariant has_lost_only(@live, old @live, handles[..index])
-    invariant every other: Handle { @has_pinned(other) == (old self).has_pinned(other) }
+    invariant @has_same_pins(old self)
     invariant every position: Int {
       spans_over(@live, position)
         == spans_over(old @live, position) - handles_over(handles[..index], position)

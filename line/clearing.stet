@@ -6,7 +6,7 @@ part of coverage
 // returns their handles, oldest first. A span that reaches outside the window stays whole.
 pub fn Line.clear(edit self, window: Span) -> List<Handle> {
   claim never panics except ["deep recursion"]
-  claim branches_entered() <= (2 * 64 + 1) * result.size
+  claim branches_entered() <= max_branches_to_withdraw * result.size
   claim every handle: Handle {
     is_inside = window.start <= handle.span.start and handle.span.end <= window.end
     result.has(handle)

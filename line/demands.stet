@@ -2,11 +2,12 @@
 
 part of coverage
 
-// Whether these runs are the shortfalls from `start` up to `end`.
-spec fn Line.lacks(self, demand: Demand, start: Int, end: Int, runs: [Run]) -> Bool {
-  spans.are_longest_in(runs, start, end) and every position: Int {
+// Whether these runs are the shortfalls from a window's start as far as `up_to`.
+spec fn Line.are_shortfalls(self, runs: [Run], demand: Demand, window: Span, up_to: Int) -> Bool {
+  spans.are_longest_in(runs, window.start, up_to) and every position: Int {
     missing = demand.required(position) - spans_over(@live, position)
-    spans.depth_in(runs, position) == if start <= position < end { max(missing, 0) } else { 0 }
+    spans.depth_in(runs, position)
+      == if window.start <= position < up_to { max(missing, 0) } else { 0 }
   }
 }
 
@@ -14,21 +15,21 @@ spec fn Line.lacks(self, demand: Demand, start: Int, end: Int, runs: [Run]) -> B
 // Each run's `depth` is how much is missing there.
 pub fn Line.shortfalls(self, demand: Demand, window: Span = whole_line) -> List<Run> {
   claim never panics except ["deep recursion"]
-  claim @lacks(demand, window.start, window.end, result)
+  claim @are_shortfalls(result, demand, window, window.end)
 
   var found = List<Run>()
   needs = demand.profile(window)
   for index, need in needs {
-    invariant @lacks(demand, window.start, needs.get(index)?.span.start else window.end, found)
+    invariant @are_shortfalls(found, demand, window, needs.get(index)?.span.start else window.end)
 
     stretches = @thin_stretches(need.depth, need.span)
     proof spans.none_is_between(stretches, need.span)
     for at, thin in stretches {
-      invariant @lacks(demand, window.start, stretches.get(at)?.start else need.span.end, found)
+      invariant @are_shortfalls(found, demand, window, stretches.get(at)?.start else need.span.end)
 
       runs = @profile(thin)
       for i, run in runs {
-        invariant @lacks(demand, window.start, runs.get(i)?.span.start else thin.end, found)
+        invariant @are_shortfalls(found, demand, window, runs.get(i)?.span.start else thin.end)
 
         prove spans_over(@live, run.span.start) == run.depth and 0 <= run.depth < need.depth
         spans.append_run(edit found, Run { span: run.span, depth: need.depth - run.depth })
@@ -40,7 +41,7 @@ pub fn Line.shortfalls(self, demand: Demand, window: Span = whole_line) -> List<
 }
 
 // Whether these are the stretches of a window that would be below the demand with one span fewer.
-spec fn Line.would_lack(self, demand: Demand, window: Span, stretches: [Span]) -> Bool {
+spec fn Line.are_exposed_stretches(self, stretches: [Span], demand: Demand, window: Span) -> Bool {
   spans.are_apart_in(stretches, window) and every position in window.start..window.end {
     spans.any_contains(stretches, position)
       == (spans_over(@live, position) - 1 < demand.required(position))
@@ -50,27 +51,25 @@ spec fn Line.would_lack(self, demand: Demand, window: Span, stretches: [Span]) -
 // Like `exposed_by`, with each position's required depth taken from a demand.
 pub fn Line.exposed_against(self, handle: Handle, demand: Demand) -> List<Span> fails NotLive {
   claim never panics except ["deep recursion"]
-  claim fails == (@get(handle) is none)
-  claim if succeeds { @would_lack(demand, handle.span, result) }
+  claim succeeds == is_live(@live, handle)
+  claim if succeeds { @are_exposed_stretches(result, demand, handle.span) }
 
   span = @get(handle) else fail NotLive {}
   var exposed = List<Span>()
   needs = demand.profile(span)
   for index, need in needs {
-    invariant @would_lack(
-      demand,
-      Span { ..span, end: needs.get(index)?.span.start else span.end },
-      exposed,
-    )
+    invariant @are_exposed_stretches(exposed, demand, Span {
+      ..span,
+      end: needs.get(index)?.span.start else span.end,
+    })
 
     stretches = @depths.stretches_at_most(need.depth, need.span)
     proof spans.none_is_between(stretches, need.span)
     for at, thin in stretches {
-      invariant @would_lack(
-        demand,
-        Span { ..span, end: stretches.get(at)?.start else need.span.end },
-        exposed,
-      )
+      invariant @are_exposed_stretches(exposed, demand, Span {
+        ..span,
+        end: stretches.get(at)?.start else need.span.end,
+      })
 
       spans.append_span(edit exposed, thin)
     }
@@ -89,7 +88,7 @@ spec fn Line.is_deeper_than_all(self, demand: Demand, window: Span) -> Bool {
 // Like `is_spare`, with each position's required depth taken from a demand.
 pub fn Line.is_spare_against(self, handle: Handle, demand: Demand) -> Bool fails NotLive {
   claim never panics except ["deep recursion"]
-  claim fails == (@get(handle) is none)
+  claim succeeds == is_live(@live, handle)
   claim if succeeds {
     result == every position in handle.span.start..handle.span.end {
       spans_over(@live, position) - 1 >= demand.required(position)

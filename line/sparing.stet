@@ -14,11 +14,12 @@ spec fn can_spare(live: SpansBySerial, handle: Handle, required: Int) -> Bool {
 pub fn Line.exposed_by(self, handle: Handle, required: Depth) -> List<Span> fails NotLive {
   claim never panics except ["deep recursion"]
   claim if succeeds { branches_entered() <= 6 * @height() * (result.size + 1) }
-  claim fails == (@get(handle) is none)
-  claim if succeeds and @get(handle) is some(own) {
-    spans.are_apart_in(result, own) and every position in own.start..own.end {
-      spans.any_contains(result, position) == (spans_over(@live, position) - 1 < required)
-    }
+  claim succeeds == is_live(@live, handle)
+  claim if succeeds {
+    spans.are_apart_in(result, handle.span)
+      and every position in handle.span.start..handle.span.end {
+        spans.any_contains(result, position) == (spans_over(@live, position) - 1 < required)
+      }
   }
 
   span = @get(handle) else fail NotLive {}
@@ -29,7 +30,7 @@ pub fn Line.exposed_by(self, handle: Handle, required: Depth) -> List<Span> fail
 pub fn Line.is_spare(self, handle: Handle, required: Depth) -> Bool fails NotLive {
   claim never panics except ["deep recursion"]
   claim branches_entered() <= 3 * @height()
-  claim fails == (@get(handle) is none)
+  claim succeeds == is_live(@live, handle)
   claim if succeeds { result == can_spare(@live, handle, required) }
 
   span = @get(handle) else fail NotLive {}
@@ -70,14 +71,15 @@ spec fn is_needed_despite_newer(
   }
 }
 
+// The cost of asking whether a span is spare, and then withdrawing it.
+const max_branches_to_ask_and_withdraw = 3 * max_height + max_branches_to_withdraw
+
 // Goes through the unpinned spans, oldest first, and withdraws each that's spare when its turn
 // comes. Returns their handles. Any spare span that's left is pinned, though another order might
 // leave fewer.
 pub fn Line.withdraw_spares(edit self, required: Depth) -> List<Handle> {
   claim never panics except ["deep recursion"]
-
-  // A withdrawal can make the tree higher, by parting ends that touched, so this allows for 64.
-  claim branches_entered() <= (5 * 64 + 1) * (old self).span_count()
+  claim branches_entered() <= max_branches_to_ask_and_withdraw * (old self).span_count()
 
   // No position becomes too thin, and one that already was loses nothing.
   claim every position: Int {
@@ -101,10 +103,10 @@ pub fn Line.withdraw_spares(edit self, required: Depth) -> List<Handle> {
   handles = @handles()
   var withdrawn = List<Handle>()
   for index, handle in handles {
-    invariant branches_entered() <= (5 * 64 + 1) * index
+    invariant branches_entered() <= max_branches_to_ask_and_withdraw * index
     invariant has_lost_only(@live, old @live, withdrawn)
     invariant are_oldest_first(withdrawn)
-    invariant every other: Handle { @has_pinned(other) == (old self).has_pinned(other) }
+    invariant @has_same_pins(old self)
     invariant every later in handles[index..] { is_live(@live, later) }
     invariant every gone in withdrawn {
       index == handles.size or gone.serial < handles[index].serial

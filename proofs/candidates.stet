@@ -118,7 +118,7 @@ proof fn older_twins_went_first(was: Line, given: [Candidate], choice: [Candidat
   require was.is_listed_in(given), are_ties_oldest_first(given)
   require fewest.extends(choice, given), fewest.favors_later_twins(choice, given)
   require has_lost_only(now.live, was.live, choice.filter(one => not one.is_kept).map(handle_of))
-  require every handle: Handle { now.has_pinned(handle) == was.has_pinned(handle) }
+  require now.has_same_pins(was)
 
   claim every one in choice { one.is_kept or now.has_no_older_twin(handle_of(one)) }
 
