@@ -3,38 +3,23 @@
 
 import coverage { Demand, Line, Run, Span }
 import random
+import ./harness { Timer, confirm }
 import /tests/helpers { line_of, run }
 
 const span_count = 1_000_000
 const stretch_count = 200_000
 
 // This allows for a slow machine. A call that paired each span with each stretch would take longer.
-const limit = 30s
-
-data WrongAnswer { call: Text }
-data TooSlow { call: Text, took: Duration }
-
-fn confirm(is_right: Bool, call: Str) {
-  if not is_right { fail WrongAnswer { call } }
-}
-
-fn timed<T>(call: Str, work: fn() -> T) -> T fails TooSlow {
-  start = Clock.monotonic()
-  answer = work()
-  took = Clock.monotonic() - start
-  Console.print("  {call}: {took.ms().with_commas()} ms")
-  if took > limit { fail TooSlow { call, took } }
-  answer
-}
+const timer = Timer { limit: 30s }
 
 data Outcome { shortfalls: List<Run>, left: List<Span> }
 
 fn exercise(name: Str, spans: [Span], stretches: [Run]) -> Outcome {
   Console.print(name)
   var line = line_of(spans)
-  demand = timed("Demand", () => Demand(stretches))
-  shortfalls = timed("shortfalls", () => line.shortfalls(demand))
-  gone = timed("trim", () => line.trim(demand))
+  demand = timer.once("Demand", () => Demand(stretches))
+  shortfalls = timer.once("shortfalls", () => line.shortfalls(demand))
+  gone = timer.once("trim", () => line.trim(demand))
   confirm(gone.size + line.span_count() == spans.size, "trim")
   confirm(line.shortfalls(demand) == shortfalls, "trim")
   Outcome { shortfalls, left: line.handles().filter_map(handle => line.get(handle)) }
@@ -65,16 +50,11 @@ fn sparing_long_spans() {
   needs_all_but_one = Demand(light + [run(999_999, 1_000_000, 999_999)])
   confirm(line.is_spare_against(handles[500_000], needs_all_but_one), "is_spare_against")
 
-  // This looks at the time as it goes, since slow answers would take an hour in all.
   demand = Demand(light)
-  start = Clock.monotonic()
-  for index, handle in handles {
-    confirm(line.is_spare_against(handle, demand) == (index >= 2), "is_spare_against")
-    took = Clock.monotonic() - start
-    if took > limit { fail TooSlow { call: "is_spare_against", took } }
-  }
-
-  Console.print("  is_spare_against: {(Clock.monotonic() - start).ms().with_commas()} ms")
+  needed = handles[..2]
+  timer.for_each("is_spare_against", handles, handle => {
+    confirm(line.is_spare_against(handle, demand) != needed.has(handle), "is_spare_against")
+  })
 }
 
 fn nested_stretches() {

@@ -1,26 +1,9 @@
 // Piles many spans on a line, checks its reports against a sweep over their sorted ends, and prints
 // how long each call takes. It fails if one is far too slow. An argument sets the number of spans.
 
-import coverage { Line, Span, whole_line }
+import coverage { Handle, Line, Span, whole_line }
 import random
-
-data WrongAnswer { call: Text }
-data TooSlow { call: Text, took: Duration, limit: Duration }
-
-fn confirm(is_right: Bool, call: Str) {
-  if not is_right { fail WrongAnswer { call } }
-}
-
-type Timer { limit: Duration }
-
-fn Timer.run<T, E>(self, label: Str, calls: Int, work: fn() -> T fails E) -> T fails E | TooSlow {
-  start = Clock.monotonic()
-  answer = work()
-  took = Clock.monotonic() - start
-  Console.print("  {label}: {(took.micros() * 1000 / calls).with_commas()} ns a call")
-  if took > @limit { fail TooSlow { call: label, took, limit: @limit } }
-  answer
-}
+import ./harness { Timer, confirm }
 
 // The number of positions at each depth, from 0 to the greatest.
 fn lengths_by_depth(spans: [Span]) -> List<u64> {
@@ -53,64 +36,54 @@ fn exercise(name: Str, spans: [Span]) {
   greatest = lengths.size - 1
   required = greatest.ceil_div(2)
 
-  var line = Line()
-  handles = timer.run("add", spans.size, () => spans.map(span => line.add(span)))
+  var line = Line(), handles = List<Handle>()
+  handles.reserve(spans.size)
+  timer.for_each("add", spans, span => handles.push(line.add(span)))
   confirm(line.deepest()?.depth == greatest, "deepest")
   confirm(line.covered_length() == lengths[1..].sum(), "covered_length")
 
-  covered = timer.run("covered_length({required})", 1, () => line.covered_length(required))
+  covered = timer.once("covered_length({required})", () => line.covered_length(required))
   confirm(covered == lengths[required..].sum(), "covered_length")
-  thin = timer.run("thin_stretches", 1, () => line.thin_stretches(required, whole_line))
+  thin = timer.once("thin_stretches", () => line.thin_stretches(required, whole_line))
   confirm(thin.sum(span => span.length()) == lengths[..required].sum(), "thin_stretches")
 
   var profiled = List.filled(lengths.size, u64(0))
-  for run in timer.run("profile", 1, () => line.profile()) {
+  for run in timer.once("profile", () => line.profile()) {
     profiled[run.depth] += run.span.length()
   }
 
   confirm(profiled == lengths, "profile")
 
-  timer.run(
-    "covered_length(1, span)",
-    spans.size,
-    () => for span in spans {
-      confirm(line.covered_length(1, span) == span.length(), "covered_length")
-    },
-  )
-  timer.run(
-    "covered_length(1, from a span on)",
-    spans.size,
-    () => for span in spans {
-      onward = Span(span.start, whole_line.end)
-      confirm(line.covered_length(1, onward) >= span.length(), "covered_length")
-    },
-  )
-  timer.run(
-    "deepest(span)",
-    spans.size,
-    () => for span in spans {
-      confirm(line.deepest(span) is some(run) and span.contains(run.span.start), "deepest")
-    },
-  )
-  timer.run(
-    "next_thin(1, span)",
-    spans.size,
-    () => for span in spans { confirm(line.next_thin(1, span) is none, "next_thin") },
-  )
+  timer.for_each("covered_length(1, span)", spans, span => {
+    confirm(line.covered_length(1, span) == span.length(), "covered_length")
+  })
 
-  spare = timer.run(
-    "exposed_by",
-    spans.size,
-    () => handles.filter(handle => line.exposed_by(handle, 1).is_empty()),
-  )
-  listed = timer.run("individually_spare", 1, () => line.individually_spare(1))
+  timer.for_each("covered_length(1, from a span on)", spans, span => {
+    onward = Span(span.start, whole_line.end)
+    confirm(line.covered_length(1, onward) >= span.length(), "covered_length")
+  })
+
+  timer.for_each("deepest(span)", spans, span => {
+    confirm(line.deepest(span) is some(run) and span.contains(run.span.start), "deepest")
+  })
+
+  timer.for_each("next_thin(1, span)", spans, span => {
+    confirm(line.next_thin(1, span) is none, "next_thin")
+  })
+
+  var spare = List<Handle>()
+  timer.for_each("exposed_by", handles, handle => {
+    if line.exposed_by(handle, 1).is_empty() { spare.push(handle) }
+  })
+
+  listed = timer.once("individually_spare", () => line.individually_spare(1))
   confirm(listed == spare, "individually_spare")
 
-  _ = timer.run("withdraw_spares", 1, () => line.withdraw_spares(required))
+  _ = timer.once("withdraw_spares", () => line.withdraw_spares(required))
   confirm(line.thin_stretches(required, whole_line) == thin, "withdraw_spares")
 
   left = line.handles()
-  timer.run("withdraw", left.size, () => for handle in left { _ = line.withdraw(handle) })
+  timer.for_each("withdraw", left, handle => _ = line.withdraw(handle))
   confirm(line.profile() == Line().profile(), "withdraw")
 }
 
