@@ -4,6 +4,9 @@ import ./span as spans { Run, Span, append_run, depth_in, fill_window, whole_lin
 
 // The runs fill the whole line, and are as long as possible. So two demands with the same depths
 // have the same runs, whatever stretches they were made from.
+//
+// The code only reads the depth of `deepest`. Its span is for the proofs: it names a position that
+// really requires that depth, which the claim on the cost of `Line.is_spare_against` relies on.
 pub type Demand { runs: List<Run>, deepest: Run }
   claim fill_window(@runs, 0, whole_line)
   claim every run in @runs { run.depth >= 0 }
@@ -31,13 +34,13 @@ pub fn Demand.new(stretches: [Run]) -> Demand {
 
   var in_order = copy stretches
   in_order.sort_by_int(stretch => stretch.span.start)
-  runs = greatest_depths(in_order)
+  runs = merge_stretches(in_order)
   deepest = runs.max_by(run => run.depth) else never
   Demand { runs, deepest }
 }
 
-// Sweeps along the line, over stretches that are in the order of their starts.
-fn greatest_depths(stretches: [Run]) -> List<Run> {
+// Turns stretches that are in the order of their starts into runs, by sweeping along the line.
+fn merge_stretches(stretches: [Run]) -> List<Run> {
   proved require every j in 0..stretches.size, i in 0..j {
     stretches[i].span.start <= stretches[j].span.start
   }

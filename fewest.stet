@@ -35,7 +35,8 @@ pub spec fn extends(more: [Candidate], choice: [Candidate]) -> Bool {
 }
 
 // An `any` over this covers the lists that proofs build. One over a List only covers those that are
-// short enough for a program to hold.
+// short enough for a program to hold. An importer's release depends on this: with a List, the proof
+// passes in this package, but fails in a program that trims. test/install.sh would catch that.
 pub spec data Choice { candidates: List<Candidate> }
 
 // Whether some way of keeping more spans meets the demand everywhere, with at most `limit` in all.

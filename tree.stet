@@ -346,7 +346,8 @@ pub fn Tree.stretches_at_most(self, level: Int, window: Span) -> List<Span> {
   stretches
 }
 
-// What's left of a window from a later position on.
+// What's left of a window from a later position on. Its `require` shows that the loop above ends,
+// even to a user's build that doesn't prove the claims. Without it, `stet add` warns of that loop.
 fn skip_to(window: Span, position: Int) -> Span {
   require window.start < position <= window.end
 

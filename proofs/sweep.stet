@@ -3,6 +3,11 @@
 part of fewest
 
 // Whether the heaps agree with the candidates that the sweep has reached.
+//
+// The `is_heap` of `kept_ends` has to be here, and not in `are_kept_ends`. A spec function's Ints
+// have no limit, and `is_earlier` is ordinary code, so it may only be given the real heap's items.
+// Otherwise a program that trims can't be released, though the proof passes in this package.
+// `are_reserves` can have its own, since a Reserve's fields are ordinary Ints even in a proof.
 spec fn Sweep.tracks(self, choice: [Candidate]) -> Bool {
   are_by_start(choice)
     and @started <= choice.size
@@ -77,7 +82,9 @@ proof fn first_reserve_is_the_best(sweep: Sweep, choice: [Candidate]) {
 }
 
 proof fn met_until_next_change(sweep: Sweep, choice: List<Candidate>, demand: Demand, need: Run) {
-  require choice.size <= Size.max_items()  // It's passed to `next_change`, which is ordinary code.
+  // A proof's lists have no limit, and this one is passed to `next_change`, which is ordinary code.
+  // The proof passes here without the bound, but then a program that trims can't be released.
+  require choice.size <= Size.max_items()
   require sweep.is_current(choice), need.span.contains(sweep.position)
   require every at in need.span.start..need.span.end { demand.required(at) == need.depth }
   require sweep.kept_ends.size >= need.depth
