@@ -1,5 +1,5 @@
 #!/bin/sh
-# Proves and releases README.md's longer examples and the smallest program that trims, each in a new
+# Proves and releases README.md's examples and the smallest program that trims, each in a new
 # project. Run it from the package's folder. With nothing cached, it takes about a minute.
 set -eu
 
@@ -31,6 +31,12 @@ example() {
     is_under && /^```stet/ { is_code = 1 }
   ' "$package/README.md"
 }
+
+example 'Getting started' | release first '20
+10
+[0..5, 15..20]
+[0..5]
+1'
 
 example 'Planning a rota' | release rota '17..18 is short by 1
 Cy, Ed
