@@ -221,8 +221,14 @@ fn Line.withdraw_each(edit self, handles: [Handle]) {
 
   for index, handle in handles {
     invariant branches_entered() <= max_branches_to_withdraw * index
+
+    // Only the spans so far have gone, so the next is still live.
     invariant has_lost_only(@live, old @live, handles[..index])
+
+    // None of them was pinned.
     invariant @has_same_pins(old self)
+
+    // Each took 1 from the depth of its own positions.
     invariant every position: Int {
       spans_over(@live, position)
         == spans_over(old @live, position) - handles_over(handles[..index], position)

@@ -49,6 +49,8 @@ pub fn Line.individually_spare(self, required: Depth) -> List<Handle> {
   var spare = List<Handle>()
   for index, handle in handles {
     invariant branches_entered() <= 3 * @height() * index
+
+    // The list has just the spare spans among those so far.
     invariant every other: Handle {
       spare.has(other) == (handles[..index].has(other) and can_spare(@live, other, required))
     }
